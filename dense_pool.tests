@@ -1,0 +1,65 @@
+data Axes { x: List<F32>, y: List<F32> }
+data Ships { name: List<Text>, position: Axes, fuel: List<u8> }
+
+fn fleet() -> Ships {
+  Ships {
+    name: ["Gull", "Hawk", "Kite", "Tern"],
+    position: Axes { x: [1.0, 2.0, 3.0, 4.0], y: [5.0, 6.0, 7.0, 8.0] },
+    fuel: [10, 20, 30, 40],
+  }
+}
+
+test "a sweep takes the marked entries out of every list, and returns them in order" {
+  var pool = Pool(fleet())
+  expect pool.mark(2) and pool.mark(0) and not pool.mark(2)
+  expect pool.is_marked(0) and not pool.is_marked(1) and pool.lists == fleet()
+  expect (pool.size(), pool.hole_count(), pool.live_count()) == (4, 2, 2)
+  expect pool.sweep() == Ships {
+    name: ["Gull", "Kite"],
+    position: Axes { x: [1.0, 3.0], y: [5.0, 7.0] },
+    fuel: [10, 30],
+  }
+
+  expect pool.lists == Ships {
+    name: ["Hawk", "Tern"],
+    position: Axes { x: [2.0, 4.0], y: [6.0, 8.0] },
+    fuel: [20, 40],
+  }
+
+  expect (pool.size(), pool.hole_count(), pool.live_count()) == (2, 0, 2)
+}
+
+test "a sweep with no holes removes nothing" {
+  var pool = Pool(fleet())
+  expect pool.sweep() == Ships { name: [], position: Axes { x: [], y: [] }, fuel: [] }
+  expect pool.lists == fleet()
+}
+
+test "a pool can hold one list, or a tuple of lists" {
+  var single = Pool<List<Int>>([7, 8])
+  var pair = Pool<(List<Int>, List<Bool>)>(([7, 8], [true, false]))
+  single.mark(0)
+  pair.mark(0)
+  expect single.sweep() == [7] and single.lists == [8]
+  expect pair.sweep() == ([7], [true]) and pair.lists == ([8], [false])
+}
+
+test "lists of different sizes can't be registered, and the failure names the list" {
+  var ships = fleet()
+  ships.position.y.pop()
+  expect Pool(ships) fails WrongSize { list: "position.y", size: 3, expected: 4 }
+  expect Pool<(List<Int>, List<Int>)>(([], [1])) fails WrongSize { list: "1", size: 1, expected: 0 }
+  expect "{WrongSize { list: "age", size: 1, expected: 2 }}"
+    == "the list age has 1 item, and should have 2"
+}
+
+test "a sweep changes nothing if a list was resized, and works once that's put right" {
+  var pool = Pool(fleet())
+  pool.mark(1)
+  pool.lists.fuel.push(50)
+  before = copy pool
+  expect pool.sweep() fails WrongSize { list: "fuel", size: 5, expected: 4 }
+  expect pool == before
+  pool.lists.fuel.pop()
+  expect pool.sweep().name == ["Hawk"]
+}

@@ -1,0 +1,88 @@
+// Treats a caller's record of parallel lists as one thing. It goes through the record's fields, so
+// a list can't be left out of a sweep.
+import type_parts { Refused }
+import ./marks { Marks }
+import ./squeeze { Item }
+
+// A list has `size` items, where the others or the pool have `expected`. `list` is the name of its
+// field, such as "position.x", and is empty if the list isn't in a record.
+pub data WrongSize { list: Text, size: Size, expected: Size }
+
+WrongSize is Shown {
+  fn text(self) -> Text {
+    name = if @list.is_empty() { "the list" } else { "the list {@list}" }
+    "{name} has {@size.with_noun("item", "items")}, and should have {@expected}"
+  }
+}
+
+pub trait Lists: Owned edits, builds {
+  else "A pool holds a List, or a `data` record or tuple whose fields are all Lists or such records."
+
+  // Returns the size of the first list, or none if there are no lists.
+  internal first_size(self) -> Size?
+
+  // Returns the first list that doesn't have the expected size.
+  internal find_wrong_size(self, expected: Size) -> WrongSize?
+
+  // Takes the marked entries out of every list, and returns them in lists of their own.
+  internal squeeze(edit self, marks: Marks) -> Self
+}
+
+List<T: Item> is Lists {
+  fn first_size(self) -> Size? { @size }
+
+  fn find_wrong_size(self, expected: Size) -> WrongSize? {
+    if @size == expected { none } else { WrongSize { list: "", size: @size, expected } }
+  }
+
+  fn squeeze(edit self, marks: Marks) -> List<T> { T.squeeze(edit self, marks) }
+}
+
+every record of Lists is Lists {
+  fn first_size(self) -> Size? {
+    for part in Self {
+      if self[part].first_size() is some(size) { return size }
+    }
+
+    none
+  }
+
+  fn find_wrong_size(self, expected: Size) -> WrongSize? {
+    for part in Self {
+      if self[part].find_wrong_size(expected) is some(wrong) {
+        field: Text = if part.name.is_empty() { "{part.index}" } else { part.name }
+        list = if wrong.list.is_empty() { field } else { "{field}.{wrong.list}" }
+        return WrongSize { ..wrong, list }
+      }
+    }
+
+    none
+  }
+
+  fn squeeze(edit self, marks: Marks) -> Self {
+    _ = has_no_rules<Self>
+    Self { for part => self[part].squeeze(marks) } catch _ { panic("has_no_rules refuses rules") }
+  }
+}
+
+// The lists change one at a time, so a rule such as `where x.size == y.size` would panic partway
+// through a sweep. Naming this constant turns that into an error when the program is built.
+const has_no_rules<R: record of Lists>: Bool = refuse_rules<R>()
+
+fn refuse_rules<R: record of Lists>() -> Bool fails Refused {
+  if R.facts.rules.is_empty() { return true }
+  fail Refused {
+    message: "{R.facts.name} can't have a `where` in a pool. The pool keeps the lists the same size, and a rule about one item can go on that item's type.",
+  }
+}
+
+// Returns the size that all of the lists have.
+pub fn common_size<L: Lists>(lists: L) -> Size fails WrongSize {
+  size = lists.first_size() else return 0
+  check_size(lists, size)
+  size
+}
+
+pub fn check_size<L: Lists>(lists: L, expected: Size) fails WrongSize {
+  if lists.find_wrong_size(expected) is some(wrong) { fail wrong }
+}
