@@ -32,6 +32,17 @@ pub fn Pool.hole_count(self) -> Size { @marks.holes }
 
 pub fn Pool.live_count(self) -> Size { @size() - @hole_count() }
 
+// Adds entries after the others, and returns the position of the first. It fails, and changes
+// nothing, if the new lists differ in size or one of the pool's was resized.
+pub fn Pool.append(edit self, take entries: L) -> ignorable Size fails WrongSize {
+  first = @size()
+  check_size(@lists, first)
+  count = common_size(entries)
+  @lists.take_from(edit entries)
+  @marks.grow_by(count)
+  first
+}
+
 pub fn Pool.is_marked(self, position: Int) -> Bool {
   require 0 <= position < @size()
 
@@ -43,6 +54,13 @@ pub fn Pool.mark(edit self, position: Int) -> ignorable Bool {
   require 0 <= position < @size()
 
   @marks.add(position)
+}
+
+// Marks each entry for which `is_dead(lists, position)` is true, and returns how many of those
+// weren't marked already. It's much faster than a loop of `mark`, since it doesn't branch on the
+// answers. For the same reason, it asks about the holes too.
+pub fn Pool.mark_where(edit self, is_dead: fn(L, Int) -> Bool) -> ignorable Size {
+  @marks.add_where(position => is_dead(@lists, position))
 }
 
 // Closes every hole now, and returns the removed entries in the order that they had. It fails, and

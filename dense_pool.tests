@@ -63,3 +63,35 @@ test "a sweep changes nothing if a list was resized, and works once that's put r
   pool.lists.fuel.pop()
   expect pool.sweep().name == ["Hawk"]
 }
+
+test "appended entries go after the others, holes included" {
+  var pool = Pool(fleet())
+  pool.mark(3)
+  expect pool.append(fleet()) == 4
+  expect (pool.size(), pool.hole_count()) == (8, 1)
+  expect pool.sweep().name == ["Tern"]
+  expect pool.lists.fuel == [10, 20, 30, 10, 20, 30, 40]
+}
+
+test "an append changes nothing if its lists or the pool's differ in size" {
+  var pool = Pool(fleet())
+  expect pool.append(Ships { ..fleet(), fuel: [] }) fails WrongSize {
+    list: "fuel",
+    size: 0,
+    expected: 4,
+  }
+
+  expect pool == Pool(fleet())
+
+  pool.lists.name.pop()
+  before = copy pool
+  expect pool.append(fleet()) fails WrongSize { list: "name", size: 3, expected: 4 }
+  expect pool == before
+}
+
+test "mark_where can read several lists, and counts only the new holes" {
+  var pool = Pool(fleet())
+  pool.mark(0)
+  expect pool.mark_where((ships, at) => ships.fuel[at] < 15 or ships.position.x[at] > 3.5) == 1
+  expect pool.sweep().name == ["Gull", "Tern"]
+}

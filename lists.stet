@@ -24,6 +24,9 @@ pub trait Lists: Owned edits, builds {
   // Returns the first list that doesn't have the expected size.
   internal find_wrong_size(self, expected: Size) -> WrongSize?
 
+  // Moves all of `more`'s items to the ends of these lists.
+  internal take_from(edit self, edit more: Self)
+
   // Takes the marked entries out of every list, and returns them in lists of their own.
   internal squeeze(edit self, marks: Marks) -> Self
 }
@@ -34,6 +37,8 @@ List<T: Item> is Lists {
   fn find_wrong_size(self, expected: Size) -> WrongSize? {
     if @size == expected { none } else { WrongSize { list: "", size: @size, expected } }
   }
+
+  fn take_from(edit self, edit more: List<T>) { @append(more.take()) }
 
   fn squeeze(edit self, marks: Marks) -> List<T> { T.squeeze(edit self, marks) }
 }
@@ -57,6 +62,10 @@ every record of Lists is Lists {
     }
 
     none
+  }
+
+  fn take_from(edit self, edit more: Self) {
+    for part in Self { self[part].take_from(edit more[part]) }
   }
 
   fn squeeze(edit self, marks: Marks) -> Self {

@@ -1,5 +1,7 @@
 // The removal mask, which has a bit for each entry of a pool. A set bit is a hole.
 
+import masks
+
 pub const word_bits = 64
 
 // The bits past `size` in the last word are always clear.
@@ -27,6 +29,24 @@ pub fn Marks.add(edit self, position: Int) -> Bool {
   @words[position / word_bits] |= bit_for(position)
   @holes += Int(is_new)
   is_new
+}
+
+// Makes a hole at each position that passes the test, and returns how many of them are new.
+pub simd fn Marks.add_where(edit self, is_hole: fn(Int) -> Bool) -> Size {
+  var added: Size = 0
+  whole_words = @size / word_bits
+  for index in 0..whole_words {
+    found = masks.bitmask_x64(bit => is_hole(index * word_bits + bit))
+    added += (found & ~@words[index]).count_ones()
+    @words[index] |= found
+  }
+
+  @holes += added
+  for position in whole_words * word_bits..@size {
+    if is_hole(position) { added += Int(@add(position)) }
+  }
+
+  added
 }
 
 // Covers some more entries, none of which is a hole.
