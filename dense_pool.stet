@@ -7,21 +7,24 @@ pub module
 
 import ./lists as parallel { check_size, common_size }
 import ./marks { Marks }
+import ./share
 
 // What a pool can hold: a List, or a `data` record or tuple whose fields are all Lists or more such
 // records. There's nothing to declare.
 pub trait Lists = parallel.Lists
 
+pub type Share = share.Share
 pub type WrongSize = parallel.WrongSize
 
 // Read and change the items of `lists` in place, but leave adding, removing and reordering them to
 // the pool. A hole's items stay in the lists until it's swept.
-pub type Pool<L: Lists> { pub lists: L, marks: Marks }
+pub type Pool<L: Lists> { pub lists: L, pub max_holes: Share, marks: Marks }
 
-// Registers the lists, which all have to be the same size. They may be empty.
-pub fn Pool.new(take lists: L) -> Pool<L> fails WrongSize {
+// Registers the lists, which all have to be the same size. They may be empty. `sweep_if_due`
+// lets holes build up until they're more than `max_holes` of all the entries.
+pub fn Pool.new(take lists: L, max_holes: Share) -> Pool<L> fails WrongSize {
   marks = Marks(common_size(lists))
-  Pool { lists, marks }
+  Pool { lists, max_holes, marks }
 }
 
 // Returns the size of each list, which counts the holes.
@@ -61,6 +64,12 @@ pub fn Pool.mark(edit self, position: Int) -> ignorable Bool {
 // answers. For the same reason, it asks about the holes too.
 pub fn Pool.mark_where(edit self, is_dead: fn(L, Int) -> Bool) -> ignorable Size {
   @marks.add_where(position => is_dead(@lists, position))
+}
+
+// Sweeps if the holes exceed `max_holes`, and then returns the removed entries. Call it once a
+// step, at a point where entries may move.
+pub fn Pool.sweep_if_due(edit self) -> L? fails WrongSize {
+  if @max_holes.is_exceeded(@hole_count(), @size()) { @sweep() } else { none }
 }
 
 // Closes every hole now, and returns the removed entries in the order that they had. It fails, and

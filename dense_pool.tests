@@ -1,6 +1,8 @@
 data Axes { x: List<F32>, y: List<F32> }
 data Ships { name: List<Text>, position: Axes, fuel: List<u8> }
 
+const half = Share.percent(50)
+
 fn fleet() -> Ships {
   Ships {
     name: ["Gull", "Hawk", "Kite", "Tern"],
@@ -10,7 +12,7 @@ fn fleet() -> Ships {
 }
 
 test "a sweep takes the marked entries out of every list, and returns them in order" {
-  var pool = Pool(fleet())
+  var pool = Pool(fleet(), half)
   expect pool.mark(2) and pool.mark(0) and not pool.mark(2)
   expect pool.is_marked(0) and not pool.is_marked(1) and pool.lists == fleet()
   expect (pool.size(), pool.hole_count(), pool.live_count()) == (4, 2, 2)
@@ -30,14 +32,14 @@ test "a sweep takes the marked entries out of every list, and returns them in or
 }
 
 test "a sweep with no holes removes nothing" {
-  var pool = Pool(fleet())
+  var pool = Pool(fleet(), half)
   expect pool.sweep() == Ships { name: [], position: Axes { x: [], y: [] }, fuel: [] }
   expect pool.lists == fleet()
 }
 
 test "a pool can hold one list, or a tuple of lists" {
-  var single = Pool<List<Int>>([7, 8])
-  var pair = Pool<(List<Int>, List<Bool>)>(([7, 8], [true, false]))
+  var single = Pool<List<Int>>([7, 8], half)
+  var pair = Pool<(List<Int>, List<Bool>)>(([7, 8], [true, false]), half)
   single.mark(0)
   pair.mark(0)
   expect single.sweep() == [7] and single.lists == [8]
@@ -47,14 +49,19 @@ test "a pool can hold one list, or a tuple of lists" {
 test "lists of different sizes can't be registered, and the failure names the list" {
   var ships = fleet()
   ships.position.y.pop()
-  expect Pool(ships) fails WrongSize { list: "position.y", size: 3, expected: 4 }
-  expect Pool<(List<Int>, List<Int>)>(([], [1])) fails WrongSize { list: "1", size: 1, expected: 0 }
+  expect Pool(ships, half) fails WrongSize { list: "position.y", size: 3, expected: 4 }
+  expect Pool<(List<Int>, List<Int>)>(([], [1]), half) fails WrongSize {
+    list: "1",
+    size: 1,
+    expected: 0,
+  }
+
   expect "{WrongSize { list: "age", size: 1, expected: 2 }}"
     == "the list age has 1 item, and should have 2"
 }
 
 test "a sweep changes nothing if a list was resized, and works once that's put right" {
-  var pool = Pool(fleet())
+  var pool = Pool(fleet(), half)
   pool.mark(1)
   pool.lists.fuel.push(50)
   before = copy pool
@@ -65,7 +72,7 @@ test "a sweep changes nothing if a list was resized, and works once that's put r
 }
 
 test "appended entries go after the others, holes included" {
-  var pool = Pool(fleet())
+  var pool = Pool(fleet(), half)
   pool.mark(3)
   expect pool.append(fleet()) == 4
   expect (pool.size(), pool.hole_count()) == (8, 1)
@@ -74,14 +81,14 @@ test "appended entries go after the others, holes included" {
 }
 
 test "an append changes nothing if its lists or the pool's differ in size" {
-  var pool = Pool(fleet())
+  var pool = Pool(fleet(), half)
   expect pool.append(Ships { ..fleet(), fuel: [] }) fails WrongSize {
     list: "fuel",
     size: 0,
     expected: 4,
   }
 
-  expect pool == Pool(fleet())
+  expect pool == Pool(fleet(), half)
 
   pool.lists.name.pop()
   before = copy pool
@@ -90,8 +97,29 @@ test "an append changes nothing if its lists or the pool's differ in size" {
 }
 
 test "mark_where can read several lists, and counts only the new holes" {
-  var pool = Pool(fleet())
+  var pool = Pool(fleet(), half)
   pool.mark(0)
   expect pool.mark_where((ships, at) => ships.fuel[at] < 15 or ships.position.x[at] > 3.5) == 1
   expect pool.sweep().name == ["Gull", "Tern"]
+}
+
+test "an automatic sweep waits until the holes exceed the share" {
+  var pool = Pool(fleet(), half)
+  for position in 0..2 {
+    pool.mark(position)
+    expect pool.sweep_if_due() is none and pool.lists == fleet()
+  }
+
+  pool.mark(3)
+  expect pool.sweep_if_due() is some(removed) and removed.name == ["Gull", "Hawk", "Tern"]
+  expect pool.lists.name == ["Kite"] and pool.sweep_if_due() is none
+}
+
+test "new entries dilute the holes, and the share can be changed" {
+  var pool = Pool(fleet(), half)
+  pool.mark_where((_, position) => position < 3)
+  pool.append(fleet())
+  expect pool.sweep_if_due() is none
+  pool.max_holes = Share(1, 3)
+  expect pool.sweep_if_due() is not none
 }

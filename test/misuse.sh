@@ -6,10 +6,10 @@ mkdir -p tmp/misuse
 # Builds a program that sweeps a pool of `Ships`, which $1 declares and $2 fills.
 build() {
   cat > tmp/misuse/main.stet <<END
-import dense_pool { Pool }
+import dense_pool { Pool, Share }
 $1
 fn main() {
-  var pool = Pool(Ships { $2 })
+  var pool = Pool(Ships { $2 }, Share.percent(10))
   _ = pool.sweep()
 }
 END
