@@ -5,6 +5,7 @@
 
 pub module
 
+import ./handles { HandleTable, Ticket }
 import ./lists as parallel { check_size, common_size }
 import ./marks { Marks }
 import ./share
@@ -14,17 +15,24 @@ import ./share
 pub trait Lists = parallel.Lists
 
 pub type Share = share.Share
+pub type TooManyHandles = handles.TooManyHandles
 pub type WrongSize = parallel.WrongSize
+
+// Follows one entry as sweeps move it. It can be copied, compared, used as a key and kept in the
+// pool's own lists. The L keeps it from pools of another type, but nothing ties it to one pool, so
+// use it only with the pool that it came from.
+pub type Handle<L> { ticket: Ticket }
+Handle is Equal
 
 // Read and change the items of `lists` in place, but leave adding, removing and reordering them to
 // the pool. A hole's items stay in the lists until it's swept.
-pub type Pool<L: Lists> { pub lists: L, pub max_holes: Share, marks: Marks }
+pub type Pool<L: Lists> { pub lists: L, pub max_holes: Share, marks: Marks, handles: HandleTable }
 
 // Registers the lists, which all have to be the same size. They may be empty. `sweep_if_due`
 // lets holes build up until they're more than `max_holes` of all the entries.
 pub fn Pool.new(take lists: L, max_holes: Share) -> Pool<L> fails WrongSize {
   marks = Marks(common_size(lists))
-  Pool { lists, max_holes, marks }
+  Pool { lists, max_holes, marks, handles: HandleTable() }
 }
 
 // Returns the size of each list, which counts the holes.
@@ -66,6 +74,26 @@ pub fn Pool.mark_where(edit self, is_dead: fn(L, Int) -> Bool) -> ignorable Size
   @marks.add_where(position => is_dead(@lists, position))
 }
 
+// Returns a handle to the entry at this position. An entry's handles are all equal, and they need
+// no releasing. It fails only if 2^32 - 1 other entries have handles.
+pub fn Pool.handle_at(edit self, position: Int) -> Handle<L> fails TooManyHandles {
+  require 0 <= position < @size()
+
+  Handle { ticket: @handles.ticket_for(position) }
+}
+
+// Returns the position of a handle's entry, which is good until the next sweep. Returns none from
+// the moment that the entry is marked, and ever after.
+pub fn Pool.find(self, handle: Handle<L>) -> Size? {
+  position = try @handles.find(handle.ticket)
+  if @marks.has(position) { none } else { position }
+}
+
+// Marks a handle's entry for removal. Returns false if it was already gone.
+pub fn Pool.mark_handle(edit self, handle: Handle<L>) -> ignorable Bool {
+  @find(handle) is some(position) and @mark(position)
+}
+
 // Sweeps if the holes exceed `max_holes`, and then returns the removed entries. Call it once a
 // step, at a point where entries may move.
 pub fn Pool.sweep_if_due(edit self) -> L? fails WrongSize {
@@ -77,6 +105,7 @@ pub fn Pool.sweep_if_due(edit self) -> L? fails WrongSize {
 pub fn Pool.sweep(edit self) -> L fails WrongSize {
   check_size(@lists, @size())
   removed = @lists.squeeze(@marks)
+  @handles.follow_sweep(@marks)
   @marks = Marks(@live_count())
   removed
 }

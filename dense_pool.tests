@@ -123,3 +123,41 @@ test "new entries dilute the holes, and the share can be changed" {
   pool.max_holes = Share(1, 3)
   expect pool.sweep_if_due() is not none
 }
+
+test "a handle follows its entry, and reports it gone once it's marked" {
+  var pool = Pool(fleet(), half)
+  (gull, kite) = (pool.handle_at(0), pool.handle_at(2))
+  expect pool.mark_handle(gull) and not pool.mark_handle(gull)
+  expect pool.find(gull) is none and pool.find(kite) == 2
+  expect pool.sweep().name == ["Gull"]
+  expect pool.find(gull) is none and pool.find(kite) == 1 and pool.handle_at(1) == kite
+}
+
+test "a handle doesn't find the entry that takes its position and its slot" {
+  var pool = Pool(fleet(), half)
+  gull = pool.handle_at(0)
+  pool.mark(0)
+  _ = pool.sweep()
+  hawk = pool.handle_at(0)
+  expect pool.find(gull) is none and not pool.mark_handle(gull)
+  expect pool.find(hawk) == 0 and pool.hole_count() == 0
+}
+
+test "a handle to a hole reports it gone" {
+  var pool = Pool(fleet(), half)
+  pool.mark(1)
+  hawk = pool.handle_at(1)
+  expect pool.find(hawk) is none
+  _ = pool.sweep()
+  expect pool.find(hawk) is none
+}
+
+data Chasers { target: List<Handle<Chasers>?> }
+
+test "entries can hold handles to each other" {
+  var pool = Pool(Chasers { target: [none, none, none] }, half)
+  pool.lists.target[1] = pool.handle_at(2)
+  pool.mark(0)
+  _ = pool.sweep()
+  expect pool.lists.target[0] is some(target) and pool.find(target) == 1
+}

@@ -55,7 +55,8 @@ pub fn Marks.grow_by(edit self, count: Size) {
   @words.grow_to(@size.ceil_div(word_bits), 0)
 }
 
-// Returns the first word that has a hole. A sweep moves nothing before it.
+// Returns the first word that has a hole, or the number of words if none does. A sweep moves
+// nothing before it.
 pub fn Marks.first_word_with_hole(self) -> Size {
   @words.find_where(word => word != 0) else @words.size
 }
