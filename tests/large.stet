@@ -1,0 +1,55 @@
+// Sweeps a million entries of every kind of item, for test/large.sh. The other tests run vector
+// code a lane at a time, so this is the one that tries the processor's real shuffles.
+import dense_pool { Handle, Pool, Share }
+import random
+
+data Point { x: F32, y: F32, z: F32 }
+
+data Everything {
+  id: List<Int>,
+  bytes: (List<u8>, List<i8>, List<Bool>),
+  shorts: (List<u16>, List<i16>),
+  words: (List<u32>, List<i32>, List<F32>),
+  longs: (List<u64>, List<F64>),
+  others: (List<Point>, List<Text>),
+}
+
+// Every value of an entry comes from its id, and uses all the bits of its type.
+fn entries(ids: [Int]) -> Everything {
+  bits = ids.map(id => u64(id) *% 0x9e37_79b9_7f4a_7c15)
+  Everything {
+    id: ids.list(),
+    bytes: (bits.map(n => u8.wrap(n)), bits.map(n => i8.wrap(n >> 8)), bits.map(n => n >> 63 == 1)),
+    shorts: (bits.map(n => u16.wrap(n)), bits.map(n => i16.wrap(n >> 16))),
+    words: (bits.map(n => u32.wrap(n)), bits.map(n => i32.wrap(n >> 32)), bits.map(n => F32(n))),
+    longs: (bits, bits.map(n => F64(n))),
+    others: (ids.map(id => Point { x: F32(id), y: 0.5, z: F32(-id) }), ids.map(id => "{id}")),
+  }
+}
+
+fn insist(is_true: Bool, rule: Str) {
+  if not is_true { panic("broken: {rule}") }
+}
+
+fn main() {
+  size = 1_000_003
+  var rng = random.new(1), pool = Pool(entries([]), Share.percent(0))
+  var ids = List<Int>(), next_id = 0, held = List<(Handle<Everything>, Int)>()
+  for dead_percent in [1, 50, 99, 10, 100, 0] {
+    born = List.filled_by(size - ids.size, n => next_id + n)
+    first = pool.append(entries(born))
+    for n in 0..born.size by 3 { held.push((pool.handle_at(first + n), born[n])) }
+    ids.extend(born)
+    next_id += born.size
+
+    is_dead = List.filled_by(next_id, _ => rng.below(100) < dead_percent)
+    pool.mark_where((lists, position) => is_dead[lists.id[position]])
+    insist(pool.sweep() == entries(ids.filter(id => is_dead[id])), "the dead are returned")
+    ids.retain(id => not is_dead[id])
+    insist(pool.lists == entries(ids), "survivors keep their order and values")
+
+    var position_of = List<Int?>.filled(next_id, none)
+    for position, id in ids { position_of[id] = position }
+    insist(held.all(((handle, id)) => pool.find(handle) == position_of[id]), "handles follow")
+  }
+}
