@@ -46,6 +46,8 @@ pub fn Pool.live_count(self) -> Size { @size() - @hole_count() }
 // Adds entries after the others, and returns the position of the first. It fails, and changes
 // nothing, if the new lists differ in size or one of the pool's was resized.
 pub fn Pool.append(edit self, take entries: L) -> ignorable Size fails WrongSize {
+  claim if fails { identical(self, old self) }
+
   first = @size()
   check_size(@lists, first)
   count = common_size(entries)
@@ -85,6 +87,8 @@ pub fn Pool.handle_at(edit self, position: Int) -> Handle<L> fails TooManyHandle
 // Returns the position of a handle's entry, which is good until the next sweep. Returns none from
 // the moment that the entry is marked, and ever after.
 pub fn Pool.find(self, handle: Handle<L>) -> Size? {
+  claim if result is some(position) { position < @size() and not @is_marked(position) }
+
   position = try @handles.find(handle.ticket)
   if @marks.has(position) { none } else { position }
 }
@@ -97,12 +101,23 @@ pub fn Pool.mark_handle(edit self, handle: Handle<L>) -> ignorable Bool {
 // Sweeps if the holes exceed `max_holes`, and then returns the removed entries. Call it once a
 // step, at a point where entries may move.
 pub fn Pool.sweep_if_due(edit self) -> L? fails WrongSize {
+  spec is_due = old @hole_count() * old @max_holes.whole > old @size() * old @max_holes.parts
+
+  claim if not is_due { succeeds and result is none and identical(self, old self) }
+  claim if is_due and (old @lists).find_wrong_size(old @size()) is none {
+    succeeds and result is not none and @hole_count() == 0
+  }
+
+  claim if fails { identical(self, old self) }
+
   if @max_holes.is_exceeded(@hole_count(), @size()) { @sweep() } else { none }
 }
 
 // Closes every hole now, and returns the removed entries in the order that they had. It fails, and
 // changes nothing, if a list was resized behind the pool's back.
 pub fn Pool.sweep(edit self) -> L fails WrongSize {
+  claim if succeeds { @hole_count() == 0 } else { identical(self, old self) }
+
   check_size(@lists, @size())
   removed = @lists.squeeze(@marks)
   @handles.follow_sweep(@marks)

@@ -9,7 +9,7 @@ const no_serial = 0
 
 // No two entries ever get the same serial, which is what tells a slot's present entry from its
 // earlier ones. It doesn't wrap: at one a nanosecond, an Int lasts 292 years.
-pub type Ticket { slot: u32, serial: Int }
+pub type Ticket { slot: u32, serial: Int } where serial > no_serial
 Ticket is Equal
 
 type Slot { serial: Int, position: Size }
@@ -23,6 +23,14 @@ pub type HandleTable {
   // needed, so a pool that has no handles pays nothing for them.
   slot_at: List<u32> = [],
 }
+  claim @last_serial >= no_serial and every slot in @slots { slot.serial <= @last_serial }
+
+  // A ticket whose entry was swept out never finds another, whoever gets its slot.
+  claim every pub method {
+    every ticket: Ticket {
+      if (old self).has_expired(ticket) { @has_expired(ticket) }
+    }
+  }
 
 pub data TooManyHandles {}
 
@@ -34,6 +42,8 @@ pub fn HandleTable.new() -> HandleTable { HandleTable {} }
 
 // Returns the ticket of the entry at this position, which is the same each time.
 pub fn HandleTable.ticket_for(edit self, position: Size) -> Ticket fails TooManyHandles {
+  claim if succeeds { result.serial <= @last_serial and @find(result) is not none }
+
   @slot_at.grow_to(position + 1, no_slot)
   if @slot_at[position] == no_slot {
     vacant_slot = @vacant.pop() else @add_slot()
@@ -97,4 +107,9 @@ simd fn each_slot(slot_at: [u32], visit: fn(Int, u32)) {
   for position in whole_words * word_bits..slot_at.size {
     if slot_at[position] != no_slot { visit(position, slot_at[position]) }
   }
+}
+
+// Whether a ticket has been given out, and finds nothing.
+pub spec fn HandleTable.has_expired(self, ticket: Ticket) -> Bool {
+  ticket.serial <= @last_serial and @find(ticket) is none
 }

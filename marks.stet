@@ -4,9 +4,12 @@ import masks
 
 pub const word_bits = 64
 
-// The bits past `size` in the last word are always clear.
 pub type Marks { pub readonly words: List<u64>, pub readonly size: Size, pub readonly holes: Size }
   claim @words.size == @size.ceil_div(word_bits)
+  claim @holes == @words.sum(word => word.count_ones())
+
+  // The bits past `size` in the last word are clear.
+  claim if @size % word_bits != 0 { (@words[@size / word_bits] >> (@size % word_bits)) == 0 }
 
 pub fn Marks.new(size: Size) -> Marks {
   claim result.size == size and result.holes == 0
@@ -24,6 +27,9 @@ pub fn Marks.has(self, position: Int) -> Bool {
 // Makes a hole, and returns false if there was one already.
 pub fn Marks.add(edit self, position: Int) -> Bool {
   require 0 <= position < @size
+  claim result == not (old self).has(position)
+  claim @size == old @size and @holes == old @holes + Int(result)
+  claim every other in 0..@size { @has(other) == (other == position or (old self).has(other)) }
 
   is_new = not @has(position)
   @words[position / word_bits] |= bit_for(position)
@@ -33,20 +39,27 @@ pub fn Marks.add(edit self, position: Int) -> Bool {
 
 // Makes a hole at each position that passes the test, and returns how many of them are new.
 pub simd fn Marks.add_where(edit self, is_hole: fn(Int) -> Bool) -> Size {
-  var added: Size = 0
+  claim @size == old @size and @holes == old @holes + result
+
+  before = @holes
   whole_words = @size / word_bits
   for index in 0..whole_words {
-    found = masks.bitmask_x64(bit => is_hole(index * word_bits + bit))
-    added += (found & ~@words[index]).count_ones()
-    @words[index] |= found
+    @add_word(index, masks.bitmask_x64(bit => is_hole(index * word_bits + bit)))
   }
 
-  @holes += added
   for position in whole_words * word_bits..@size {
-    if is_hole(position) { added += Int(@add(position)) }
+    if is_hole(position) { _ = @add(position) }
   }
 
-  added
+  @holes - before
+}
+
+inline fn Marks.add_word(edit self, index: Size, found: u64) {
+  require index < @size / word_bits
+  claim @size == old @size and @holes >= old @holes
+
+  @holes += (found & ~@words[index]).count_ones()
+  @words[index] |= found
 }
 
 // Covers some more entries, none of which is a hole.

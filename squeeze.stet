@@ -77,6 +77,8 @@ simd fn by_shuffles<T: Plain, Lane: Plain, lanes>(
 ) -> List<T> {
   require lanes == 4 or lanes == 8
   require items.size == marks.size
+  tested claim identical(items, those(old items, marks, false))
+  tested claim identical(result, those(old items, marks, true))
 
   if marks.holes == 0 { return [] }
   var removed = List.filled(marks.holes + lanes, items[0])  // The last store needs a whole row.
@@ -127,6 +129,8 @@ simd fn by_shuffles<T: Plain, Lane: Plain, lanes>(
 // only the removed items are copied.
 fn by_swaps<T: Owned + Copy>(edit items: List<T>, marks: Marks) -> List<T> {
   require items.size == marks.size
+  tested claim identical(items, those(old items, marks, false))
+  tested claim identical(result, those(old items, marks, true))
 
   if marks.holes == 0 { return [] }
   var removed = List<T>()
@@ -153,4 +157,9 @@ fn by_swaps<T: Owned + Copy>(edit items: List<T>, marks: Marks) -> List<T> {
 
   items.truncate(kept)
   removed
+}
+
+// The items that are holes, or those that aren't, in order.
+spec fn those<T: Exact>(items: [T], marks: Marks, are_holes: Bool) -> [T] {
+  range_list(0, items.size).filter(at => marks.has(at) == are_holes).map(at => items[at])
 }
