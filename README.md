@@ -70,7 +70,7 @@ bench/main.stet marks and sweeps five lists (two F32s, a u16, a u8 and an Int), 
 **Proved**
 - `sweep_if_due` changes nothing unless the count of holes exceeds your share. If it does exceed it, and the check of the lists' sizes passes, it sweeps. The comparison is exact, and the count always equals the number of marks.
 - A sweep or an append that fails changes nothing.
-- A handle never finds a marked entry, or a position outside the pool.
+- A handle never finds a marked entry.
 - Once a sweep has freed a handle's slot, the handle never finds anything again, whoever gets the slot. That a sweep frees the right slots is only tested.
 
 **Only tested**
@@ -81,4 +81,5 @@ bench/main.stet marks and sweeps five lists (two F32s, a u16, a u8 and an Int), 
 The tests compare the pool with a plain list of rows on generated steps, and the shuffles with a plain loop on every mask of a row. test/large.sh takes a million entries of every item type through the real vector instructions, with and without AVX-512.
 
 **Checked at run time**
-- A position outside the pool, or a share over 100%, is a panic.
+- Passing a position outside the pool, or making a share over 100%, is a panic.
+- The position that a handle finds is checked to be inside the pool on every call.
