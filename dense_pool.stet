@@ -77,7 +77,7 @@ pub fn Pool.mark_where(edit self, is_dead: fn(L, Int) -> Bool) -> ignorable Size
 }
 
 // Returns a handle to the entry at this position. An entry's handles are all equal, and they need
-// no releasing. It fails only if 2^32 - 1 other entries have handles.
+// no releasing. It fails only if the table of handles is full, which takes billions of entries.
 pub fn Pool.handle_at(edit self, position: Int) -> Handle<L> fails TooManyHandles {
   require 0 <= position < @size()
 
@@ -90,7 +90,9 @@ pub fn Pool.find(self, handle: Handle<L>) -> Size? {
   claim if result is some(position) { position < @size() and not @is_marked(position) }
 
   position = try @handles.find(handle.ticket)
-  if @marks.has(position) { none } else { position }
+
+  // Only another pool's handle can lead past the end.
+  if position < @size() and not @marks.has(position) { position } else { none }
 }
 
 // Marks a handle's entry for removal. Returns false if it was already gone.

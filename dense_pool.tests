@@ -152,6 +152,12 @@ test "a handle to a hole reports it gone" {
   expect pool.find(hawk) is none
 }
 
+test "a handle from a longer pool finds nothing past this one's end" {
+  var pool = Pool(fleet(), half), longer = Pool(fleet(), half)
+  _ = pool.handle_at(0)
+  expect pool.find(longer.handle_at(longer.append(fleet()))) is none
+}
+
 data Chasers { target: List<Handle<Chasers>?> }
 
 test "entries can hold handles to each other" {

@@ -1,30 +1,46 @@
-// Keeps track of where the entries that have handles are. An entry gets a slot in the table when
-// a handle is first asked for, and gives it up when it's swept out.
-import masks
+// Keeps track of where the entries that have handles are.
+//
+// Entries never change their order, so there's no need to store a position for each. They're
+// tracked in blocks of 64 neighbors, and each has a lane in its block for life. Its position is the
+// block's start, plus the number of earlier lanes that haven't been swept out.
+import masks { Lane64 }
+import ./bits { deposit, rank, select }
 import ./marks { Marks, word_bits }
-import ./squeeze { Item }
 
-const no_slot = u32.max_value()
-const no_serial = 0
+const max_blocks = u32.max_value()
+const all_lanes = u64.max_value()
 
-// No two entries ever get the same serial, which is what tells a slot's present entry from its
-// earlier ones. It doesn't wrap: at one a nanosecond, an Int lasts 292 years.
-pub type Ticket { slot: u32, serial: Int } where serial > no_serial
+// Tells a slot's present block from its earlier ones. It never wraps, since a slot that reaches the
+// last generation isn't used again. That loses 20 bytes in 2^32 entries.
+type Generation = u32 where it <= last_generation
+const last_generation = (1 << 26) - 1
+
+// The stamp holds a generation and a lane, so that a handle takes only 8 bytes.
+pub type Ticket { slot: u32, stamp: u32 }
 Ticket is Equal
 
-type Slot { serial: Int, position: Size }
+fn Ticket.generation(self) -> Generation { @stamp / word_bits }
 
+fn Ticket.lane(self) -> Lane64 { @stamp % word_bits }
+
+// `present` has a bit for each lane that hasn't been swept out.
+type Block { present: u64, start: Size, generation: Generation }
+
+fn Block.end(self) -> Int { @start + @present.count_ones() }
+
+// Blocks are only added when a handle is asked for, so a pool that has none pays nothing for them.
 pub type HandleTable {
-  slots: List<Slot> = [],
+  slots: List<Block> = [],
   vacant: List<u32> = [],
-  last_serial: Int = no_serial,
 
-  // Each entry's slot, or no_slot. It's squeezed like any other list, but only grows when it's
-  // needed, so a pool that has no handles pays nothing for them.
-  slot_at: List<u32> = [],
+  // The slots that are in use, in order of position. Their blocks cover `0..covered`, with no gaps.
+  // That may go past the pool's end, and the spare lanes are for the next entries to be appended.
+  order: List<u32> = [],
+  covered: Size = 0,
+
+  // For each 64th position, where in `order` to find its block.
+  directory: List<u32> = [],
 }
-  claim @last_serial >= no_serial and every slot in @slots { slot.serial <= @last_serial }
-
   // A ticket whose entry was swept out never finds another, whoever gets its slot.
   claim every pub method {
     every ticket: Ticket {
@@ -35,81 +51,85 @@ pub type HandleTable {
 pub data TooManyHandles {}
 
 TooManyHandles is Shown {
-  fn text(self) -> Text { "{no_slot} entries of the pool already have handles" }
+  fn text(self) -> Text { "the pool's handles already fill {max_blocks} blocks" }
 }
 
 pub fn HandleTable.new() -> HandleTable { HandleTable {} }
 
 // Returns the ticket of the entry at this position, which is the same each time.
-pub fn HandleTable.ticket_for(edit self, position: Size) -> Ticket fails TooManyHandles {
-  claim if succeeds { result.serial <= @last_serial and @find(result) is not none }
+pub inline fn HandleTable.ticket_for(edit self, position: Size) -> Ticket fails TooManyHandles {
+  tested claim if succeeds { @find(result) == position }
 
-  @slot_at.grow_to(position + 1, no_slot)
-  if @slot_at[position] == no_slot {
-    vacant_slot = @vacant.pop() else @add_slot()
-    @last_serial += 1
-    @slots[vacant_slot] = Slot { serial: @last_serial, position }
-    @slot_at[position] = vacant_slot
+  if position >= @covered {
+    for _ in 0..=(position - @covered) / word_bits { @add_block() }
   }
 
-  slot = @slot_at[position]
-  Ticket { slot, serial: @slots[slot].serial }
+  var index = Int(@directory[position / word_bits])
+  while @slots[@order[index]].end() <= position { index += 1 }
+
+  slot = @order[index]
+  block = @slots[slot]
+  offset = position - block.start
+  lane = if block.present == all_lanes { offset } else { select(block.present, offset) }
+  Ticket { slot, stamp: block.generation * word_bits + u32(lane) }
+}
+
+fn HandleTable.add_block(edit self) fails TooManyHandles {
+  slot = @vacant.pop() else @add_slot()
+  generation = @slots[slot].generation + 1
+  @slots[slot] = Block { present: all_lanes, start: @covered, generation }
+  @directory.push(u32(@order.size))  // A full block has exactly one 64th position.
+  @order.push(slot)
+  @covered += word_bits
 }
 
 fn HandleTable.add_slot(edit self) -> u32 fails TooManyHandles {
-  if @slots.size >= no_slot { fail TooManyHandles {} }
-  @slots.push(Slot { serial: no_serial, position: 0 })
+  if @slots.size >= max_blocks { fail TooManyHandles {} }
+  @slots.push(Block { present: 0, start: 0, generation: 0 })
   u32(@slots.size - 1)
 }
 
 // Returns the position of a ticket's entry, or none if that has been swept out.
-pub fn HandleTable.find(self, ticket: Ticket) -> Size? {
-  slot = try @slots.get(ticket.slot)
-  if slot.serial == ticket.serial { slot.position } else { none }
-}
-
-// Follows a sweep: frees the slots of the marked entries, and tells the rest where theirs went.
-pub fn HandleTable.follow_sweep(edit self, marks: Marks) {
-  require @slot_at.size <= marks.size
-
-  if marks.holes == 0 { return }
-  if @vacant.size == @slots.size {
-    @slot_at.clear()  // No entry has a slot.
-    return
+pub fn HandleTable.find(self, ticket: Ticket) -> Int? {
+  block = try @slots.get(ticket.slot)
+  is_present = ((block.present >> ticket.lane()) & 1) == 1
+  if block.generation == ticket.generation() and is_present {
+    block.start + rank(block.present, ticket.lane())
+  } else {
+    none
   }
-
-  @slot_at.grow_to(marks.size, no_slot)
-  removed = Item.squeeze(edit @slot_at, marks)
-  each_slot(removed, (_, slot) => {
-    @slots[slot].serial = no_serial
-    @vacant.push(slot)
-  })
-
-  first_moved = marks.first_word_with_hole() * word_bits
-  each_slot(@slot_at[first_moved..], (offset, slot) => {
-    @slots[slot].position = first_moved + offset
-  })
 }
 
-// Visits the entries that have slots. Most may not, so it looks at 64 at a time.
-simd fn each_slot(slot_at: [u32], visit: fn(Int, u32)) {
-  whole_words = slot_at.size / word_bits
-  for index in 0..whole_words {
-    start = index * word_bits
-    var held = masks.bitmask_x64(bit => slot_at[start + bit] != no_slot)
-    while held != 0 {
-      position = start + masks.first_set_bit(held)
-      visit(position, slot_at[position])
-      held = masks.clear_first_set_bit(held)
+// Follows a sweep: drops the lanes of the marked entries, and moves each block to its new start.
+pub fn HandleTable.follow_sweep(edit self, marks: Marks) {
+  if marks.holes == 0 { return }
+
+  var kept: Size = 0, start: Size = 0
+  @directory.push(0)  // The last block may start past the last 64th position.
+  for index in 0..@order.size {
+    slot = @order[index]
+    edit block = @slots[slot]
+    block.present &= ~deposit(marks.word_from(block.start), block.present)
+    block.start = start
+    if block.present != 0 {
+      // Of the blocks that write here, the last is the one that has this 64th position.
+      @directory[start.ceil_div(word_bits)] = u32(kept)
+      @order[kept] = slot
+      kept += 1
+      start = block.end()
+    } else if block.generation < last_generation {
+      @vacant.push(slot)
     }
   }
 
-  for position in whole_words * word_bits..slot_at.size {
-    if slot_at[position] != no_slot { visit(position, slot_at[position]) }
-  }
+  @order.truncate(kept)
+  @covered = start
+  @directory.truncate(start.ceil_div(word_bits))
 }
 
-// Whether a ticket has been given out, and finds nothing.
+// Whether a ticket's block has been made, and the ticket finds nothing.
 pub spec fn HandleTable.has_expired(self, ticket: Ticket) -> Bool {
-  ticket.serial <= @last_serial and @find(ticket) is none
+  @slots.get(ticket.slot) is some(block)
+    and ticket.generation() <= block.generation
+    and @find(ticket) is none
 }

@@ -1,12 +1,20 @@
+import random
+
 fn one_hole(size: Size, position: Size) -> Marks {
   var marks = Marks(size)
   _ = marks.add(position)
   marks
 }
 
+fn all_holes(size: Size) -> Marks {
+  var marks = Marks(size)
+  _ = marks.add_where(_ => true)
+  marks
+}
+
 test "a steady turnover of entries reuses one slot, and revives no ticket" {
   var table = HandleTable(), earlier = List<Ticket>()
-  for _ in 0..100 {
+  for _ in 0..200 {
     ticket = table.ticket_for(0)
     expect table.find(ticket) == 0 and earlier.all(stale => table.find(stale) is none)
     table.follow_sweep(one_hole(1, 0))
@@ -14,6 +22,17 @@ test "a steady turnover of entries reuses one slot, and revives no ticket" {
   }
 
   expect table.slots.size == 1
+}
+
+test "a slot is retired after its last generation" {
+  var table = HandleTable()
+  first = table.ticket_for(63)
+  table.follow_sweep(all_holes(64))
+  table.slots[0].generation = last_generation - 1
+  last = table.ticket_for(63)
+  expect last.slot == 0 and table.find(last) == 63
+  table.follow_sweep(all_holes(64))
+  expect table.ticket_for(63).slot == 1 and table.find(first) is none and table.find(last) is none
 }
 
 test "a ticket follows its entry wherever the hole is" {
@@ -29,10 +48,44 @@ test "a ticket follows its entry wherever the hole is" {
   }
 }
 
-test "sweeps do no work for handles once the last one is gone" {
+test "sweeps do no work for handles once the entries up to the last one's block are gone" {
   var table = HandleTable()
   _ = table.ticket_for(150)
-  table.follow_sweep(one_hole(200, 150))
-  table.follow_sweep(one_hole(199, 0))
-  expect table.slot_at.is_empty()
+  table.follow_sweep(all_holes(200))
+  expect table.order.is_empty() and table.directory.is_empty()
+}
+
+type Eighths = Int where 0 <= it <= 8
+type Rounds = List<Eighths> where it.size <= 8
+
+// The plain version is a list of each entry's ticket, if it has one. Many rounds of deaths leave
+// blocks that are nearly empty, and reuse the slots of those that are.
+test "tickets agree with a plain list of them" (deaths: Rounds, seed: u32) {
+  var rng = random.new(seed), table = HandleTable()
+  var plain = List<Ticket?>(), gone = List<Ticket>()
+  for density in deaths {
+    plain.grow_by(rng.below(200), none)
+    for position in reverse 0..rng.below(plain.size + 1) {
+      ticket = table.ticket_for(position)
+      expect ticket == (plain[position] else ticket)
+      plain[position] = ticket
+    }
+
+    var marks = Marks(plain.size), survivors = List<Ticket?>()
+    for position, held in plain {
+      if rng.below(8) >= density {
+        survivors.push(held)
+      } else {
+        _ = marks.add(position)
+        if held is some(ticket) { gone.push(ticket) }
+      }
+    }
+
+    table.follow_sweep(marks)
+    plain = survivors
+    expect gone.all(ticket => table.find(ticket) is none)
+    for position, held in plain {
+      if held is some(ticket) { expect table.find(ticket) == position }
+    }
+  }
 }

@@ -74,4 +74,12 @@ pub fn Marks.first_word_with_hole(self) -> Size {
   @words.find_where(word => word != 0) else @words.size
 }
 
+// Returns the marks of the 64 positions from `start` on. There are no holes past the end.
+pub inline fn Marks.word_from(self, start: Size) -> u64 {
+  (index, shift) = (start / word_bits, start % word_bits)
+  low = @words.get(index) else 0
+  high = @words.get(index + 1) else 0
+  (low >> shift) | (high <<% 1 <<% (word_bits - 1 - shift))
+}
+
 fn bit_for(position: Size) -> u64 { u64(1) << (position % word_bits) }

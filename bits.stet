@@ -1,0 +1,33 @@
+// Finds and places bits by their rank among the set bits of a word.
+import masks { Lane64 }
+
+// Returns how many of the bits below this one are set.
+pub inline fn rank(word: u64, bit: Lane64) -> Size {
+  (word & ~(u64.max_value() <<% bit)).count_ones()
+}
+
+// Returns the set bit that has `n` others below it, or 64 if there's none.
+pub fn select(word: u64, n: Lane64) -> Size { deposit(u64(1) << n, word).trailing_zeros() }
+
+// Spreads the low bits of `bits` over the set bits of `places`, in order, as x86's PDEP does. It
+// has no branches or tables, so a loop of these can be vectorized. See Hacker's Delight, section
+// 7-5.
+pub inline fn deposit(bits: u64, places: u64) -> u64 {
+  // Work out how `places` would be packed, in moves of 1, 2, 4, 8, 16 and 32 bits.
+  var movers = [u64(0); 6], packed = places, gaps = ~places <<% 1
+  for round in 0..6 {
+    var is_odd = gaps
+    for step in 0..6 { is_odd ^= is_odd <<% (1 << step) }
+    movers[round] = is_odd & packed
+    packed = (packed ^ movers[round]) | (movers[round] >> (1 << round))
+    gaps &= ~is_odd
+  }
+
+  // Then make those moves backward.
+  var spread = bits
+  for round in reverse 0..6 {
+    spread = (spread & ~movers[round]) | ((spread <<% (1 << round)) & movers[round])
+  }
+
+  spread & places
+}
