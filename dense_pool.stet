@@ -8,6 +8,7 @@ pub module
 import ./handles { HandleTable, Ticket }
 import ./lists as parallel { check_size, common_size }
 import ./marks { Marks }
+import ./mask { Mask }
 import ./share
 
 // What a pool can hold: a List, or a `data` record or tuple whose fields are all Lists or more such
@@ -36,7 +37,7 @@ pub fn Pool.new(take lists: L, max_holes: Share) -> Pool<L> fails WrongSize {
 }
 
 // Returns the size of each list, which counts the holes.
-pub fn Pool.size(self) -> Size { @marks.size }
+pub fn Pool.size(self) -> Size { @marks.size() }
 
 // Returns how many entries are marked and not yet swept.
 pub fn Pool.hole_count(self) -> Size { @marks.holes }
@@ -121,8 +122,9 @@ pub fn Pool.sweep(edit self) -> L fails WrongSize {
   claim if succeeds { @hole_count() == 0 } else { identical(self, old self) }
 
   check_size(@lists, @size())
-  removed = @lists.squeeze(@marks)
-  @handles.follow_sweep(@marks)
-  @marks = Marks(@live_count())
+  mask = Mask(@marks)
+  removed = @lists.squeeze(mask)
+  @handles.follow_sweep(mask)
+  @marks.follow_sweep()
   removed
 }

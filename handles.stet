@@ -5,7 +5,7 @@
 // block's start, plus the number of earlier lanes that haven't been swept out.
 import masks { Lane64 }
 import ./bits { deposit, rank, select }
-import ./marks { Marks, word_bits }
+import ./mask { Mask, word_bits }
 
 const max_blocks = u32.max_value()
 const all_lanes = u64.max_value()
@@ -101,15 +101,15 @@ pub fn HandleTable.find(self, ticket: Ticket) -> Int? {
 }
 
 // Follows a sweep: drops the lanes of the marked entries, and moves each block to its new start.
-pub fn HandleTable.follow_sweep(edit self, marks: Marks) {
-  if marks.holes == 0 { return }
+pub fn HandleTable.follow_sweep(edit self, mask: Mask) {
+  if mask.holes == 0 { return }
 
   var kept: Size = 0, start: Size = 0
   @directory.push(0)  // The last block may start past the last 64th position.
   for index in 0..@order.size {
     slot = @order[index]
     edit block = @slots[slot]
-    block.present &= ~deposit(marks.word_from(block.start), block.present)
+    block.present &= ~deposit(mask.word_from(block.start), block.present)
     block.start = start
     if block.present != 0 {
       // Of the blocks that write here, the last is the one that has this 64th position.

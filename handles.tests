@@ -1,15 +1,16 @@
 import random
+import ./marks { Marks }
 
-fn one_hole(size: Size, position: Size) -> Marks {
+fn one_hole(size: Size, position: Size) -> Mask {
   var marks = Marks(size)
   _ = marks.add(position)
-  marks
+  Mask(marks)
 }
 
-fn all_holes(size: Size) -> Marks {
+fn all_holes(size: Size) -> Mask {
   var marks = Marks(size)
   _ = marks.add_where(_ => true)
-  marks
+  Mask(marks)
 }
 
 test "a steady turnover of entries reuses one slot, and revives no ticket" {
@@ -81,7 +82,7 @@ test "tickets agree with a plain list of them" (deaths: Rounds, seed: u32) {
       }
     }
 
-    table.follow_sweep(marks)
+    table.follow_sweep(Mask(marks))
     plain = survivors
     expect gone.all(ticket => table.find(ticket) is none)
     for position, held in plain {

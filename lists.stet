@@ -1,7 +1,7 @@
 // Treats a caller's record of parallel lists as one thing. It goes through the record's fields, so
 // a list can't be left out of a sweep.
 import type_parts { Refused }
-import ./marks { Marks }
+import ./mask { Mask }
 import ./squeeze { Item }
 
 // A list has `size` items, where the others or the pool have `expected`. `list` is the name of its
@@ -28,7 +28,7 @@ pub trait Lists: Owned edits, builds {
   internal take_from(edit self, edit more: Self)
 
   // Takes the marked entries out of every list, and returns them in lists of their own.
-  internal squeeze(edit self, marks: Marks) -> Self
+  internal squeeze(edit self, mask: Mask) -> Self
 }
 
 List<T: Item> is Lists {
@@ -40,7 +40,7 @@ List<T: Item> is Lists {
 
   fn take_from(edit self, edit more: List<T>) { @append(more.take()) }
 
-  fn squeeze(edit self, marks: Marks) -> List<T> { T.squeeze(edit self, marks) }
+  fn squeeze(edit self, mask: Mask) -> List<T> { T.squeeze(edit self, mask) }
 }
 
 every record of Lists is Lists {
@@ -68,9 +68,9 @@ every record of Lists is Lists {
     for part in Self { self[part].take_from(edit more[part]) }
   }
 
-  fn squeeze(edit self, marks: Marks) -> Self {
+  fn squeeze(edit self, mask: Mask) -> Self {
     _ = has_no_rules<Self>
-    Self { for part => self[part].squeeze(marks) } catch _ { panic("has_no_rules refuses rules") }
+    Self { for part => self[part].squeeze(mask) } catch _ { panic("has_no_rules refuses rules") }
   }
 }
 

@@ -25,14 +25,5 @@ test "marks agree with a list of Bools" (size: u8, steps: List<Step>) {
     expect marks.holes == model.count(is_hole => is_hole)
   }
 
-  expect List.filled_by(marks.size, position => marks.has(position)) == model
-}
-
-test "the first word with a hole is found on both sides of a word's edge" {
-  var marks = Marks(130)
-  expect marks.first_word_with_hole() == 3
-  for (position, word) in [(128, 2), (127, 1), (64, 1), (63, 0)] {
-    _ = marks.add(position)
-    expect marks.first_word_with_hole() == word
-  }
+  expect List.filled_by(marks.size(), position => marks.has(position)) == model
 }

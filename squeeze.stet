@@ -1,12 +1,12 @@
 // Closes the gaps in one list.
 import masks
-import ./marks { Marks, word_bits }
+import ./mask { Mask, word_bits }
 
 // The type of a list's items chooses how the list is squeezed. Every type that can be copied has
 // an answer here, so callers never name this trait.
 pub trait Item: Owned + Copy {
   // Takes the marked items out and returns them. Both parts keep their order.
-  internal squeeze(edit items: List<Self>, marks: Marks) -> List<Self>
+  internal squeeze(edit items: List<Self>, mask: Mask) -> List<Self>
 }
 
 // Numbers that are shuffled eight at a time.
@@ -20,8 +20,8 @@ i32 is Narrow
 F32 is Narrow
 
 every Narrow is Item {
-  fn squeeze(edit items: List<Self>, marks: Marks) -> List<Self> {
-    by_shuffles<Self, Self, 8>(edit items, marks, item => item, lane => lane)
+  fn squeeze(edit items: List<Self>, mask: Mask) -> List<Self> {
+    by_shuffles<Self, Self, 8>(edit items, mask, item => item, lane => lane)
   }
 }
 
@@ -32,20 +32,20 @@ Int is Wide
 F64 is Wide
 
 every Wide is Item {
-  fn squeeze(edit items: List<Self>, marks: Marks) -> List<Self> {
-    by_shuffles<Self, Self, 4>(edit items, marks, item => item, lane => lane)
+  fn squeeze(edit items: List<Self>, mask: Mask) -> List<Self> {
+    by_shuffles<Self, Self, 4>(edit items, mask, item => item, lane => lane)
   }
 }
 
 // Only a row of numbers is compiled to a shuffle, so Bools travel as bytes.
 Bool is Item {
-  fn squeeze(edit items: List<Bool>, marks: Marks) -> List<Bool> {
-    by_shuffles<Bool, u8, 8>(edit items, marks, item => u8(item), lane => lane != 0)
+  fn squeeze(edit items: List<Bool>, mask: Mask) -> List<Bool> {
+    by_shuffles<Bool, u8, 8>(edit items, mask, item => u8(item), lane => lane != 0)
   }
 }
 
 every other type is Item {
-  fn squeeze(edit items: List<Self>, marks: Marks) -> List<Self> { by_swaps(edit items, marks) }
+  fn squeeze(edit items: List<Self>, mask: Mask) -> List<Self> { by_swaps(edit items, mask) }
 }
 
 // For each mask of eight lanes, the shuffle that packs its set lanes at the front.
@@ -71,23 +71,23 @@ fn packing_table() -> [[u8; 8]; 256] {
 // in place, because the survivors' store never ends past the row that was just loaded.
 simd fn by_shuffles<T: Plain, Lane: Plain, lanes>(
   edit items: List<T>,
-  marks: Marks,
+  mask: Mask,
   to_lane: fn(T) -> Lane,
   to_item: fn(Lane) -> T,
 ) -> List<T> {
   require lanes == 4 or lanes == 8
-  require items.size == marks.size
-  tested claim identical(items, those(old items, marks, false))
-  tested claim identical(result, those(old items, marks, true))
+  require items.size == mask.size
+  tested claim identical(items, those(old items, mask, false))
+  tested claim identical(result, those(old items, mask, true))
 
-  if marks.holes == 0 { return [] }
-  var removed = List.filled(marks.holes + lanes, items[0])  // The last store needs a whole row.
+  if mask.holes == 0 { return [] }
+  var removed = List.filled(mask.holes + lanes, items[0])  // The last store needs a whole row.
   all_lanes = u8((1 << lanes) - 1)
-  first_word = marks.first_word_with_hole()
+  first_word = mask.first_word_with_hole()
   whole_words = items.size / word_bits
   var kept: Size = first_word * word_bits, gone: Size = 0
   for index in first_word..whole_words {
-    word = marks.words[index]
+    word = mask.words[index]
     for row_number in 0..word_bits / lanes {
       at = index * word_bits + row_number * lanes
       dead = u8.wrap(word >> (row_number * lanes)) & all_lanes
@@ -111,7 +111,7 @@ simd fn by_shuffles<T: Plain, Lane: Plain, lanes>(
   }
 
   for at in whole_words * word_bits..items.size {
-    if marks.has(at) {
+    if mask.has(at) {
       removed[gone] = items[at]
       gone += 1
     } else {
@@ -127,20 +127,20 @@ simd fn by_shuffles<T: Plain, Lane: Plain, lanes>(
 
 // For items that don't fit in a lane, such as records and texts. Survivors are swapped forward, so
 // only the removed items are copied.
-fn by_swaps<T: Owned + Copy>(edit items: List<T>, marks: Marks) -> List<T> {
-  require items.size == marks.size
-  tested claim identical(items, those(old items, marks, false))
-  tested claim identical(result, those(old items, marks, true))
+fn by_swaps<T: Owned + Copy>(edit items: List<T>, mask: Mask) -> List<T> {
+  require items.size == mask.size
+  tested claim identical(items, those(old items, mask, false))
+  tested claim identical(result, those(old items, mask, true))
 
-  if marks.holes == 0 { return [] }
+  if mask.holes == 0 { return [] }
   var removed = List<T>()
-  removed.reserve_exact(marks.holes)
-  first_word = marks.first_word_with_hole()
+  removed.reserve_exact(mask.holes)
+  first_word = mask.first_word_with_hole()
   var kept: Size = first_word * word_bits
-  for index in first_word..marks.words.size {
+  for index in first_word..mask.words.size {
     start = index * word_bits
     in_list = u64.max_value() >> max(0, start + word_bits - items.size)
-    var dead = marks.words[index], live = ~dead & in_list
+    var dead = mask.words[index], live = ~dead & in_list
 
     // The holes go first, since the swaps move them.
     while dead != 0 {
@@ -160,6 +160,6 @@ fn by_swaps<T: Owned + Copy>(edit items: List<T>, marks: Marks) -> List<T> {
 }
 
 // The items that are holes, or those that aren't, in order.
-spec fn those<T: Exact>(items: [T], marks: Marks, are_holes: Bool) -> [T] {
-  range_list(0, items.size).filter(at => marks.has(at) == are_holes).map(at => items[at])
+spec fn those<T: Exact>(items: [T], mask: Mask, are_holes: Bool) -> [T] {
+  range_list(0, items.size).filter(at => mask.has(at) == are_holes).map(at => items[at])
 }

@@ -1,4 +1,5 @@
 import random
+import ./marks { Marks }
 
 // The plain version. It returns the survivors and the removed items.
 fn plain_squeeze<T: Item>(items: [T], is_hole: [Bool]) -> (List<T>, List<T>) {
@@ -10,19 +11,19 @@ fn plain_squeeze<T: Item>(items: [T], is_hole: [Bool]) -> (List<T>, List<T>) {
   (kept, removed)
 }
 
-fn marks_of(is_hole: [Bool]) -> Marks {
+fn mask_of(is_hole: [Bool]) -> Mask {
   var marks = Marks(is_hole.size)
   for at in 0..is_hole.size {
     if is_hole[at] { _ = marks.add(at) }
   }
 
-  marks
+  Mask(marks)
 }
 
 fn agrees<T: Item + Equal>(is_hole: [Bool], item_at: fn(Int) -> T) -> Bool {
   var items = List.filled_by(is_hole.size, item_at)
   (kept, removed) = plain_squeeze(items, is_hole)
-  T.squeeze(edit items, marks_of(is_hole)) == removed and items == kept
+  T.squeeze(edit items, mask_of(is_hole)) == removed and items == kept
 }
 
 fn each_way_agrees(is_hole: [Bool]) -> Bool {
@@ -66,6 +67,6 @@ test "floats that == can't tell apart, or can't match, come through unchanged" {
   is_hole = List.filled_by(130, at => at % 3 == 0)
   var items = List.filled_by(130, at => odd[at % odd.size])
   (kept, removed) = plain_squeeze(items.map(item => item.bits()), is_hole)
-  expect Item.squeeze(edit items, marks_of(is_hole)).map(item => item.bits()) == removed
+  expect Item.squeeze(edit items, mask_of(is_hole)).map(item => item.bits()) == removed
   expect items.map(item => item.bits()) == kept
 }
