@@ -1,6 +1,6 @@
 // Closes the gaps in one list.
 import masks
-import ./mask { Mask, word_bits }
+import ./mask { Mask, batch, packing, section_size, section_words, word_bits }
 
 // The type of a list's items chooses how the list is squeezed. Every type that can be copied has
 // an answer here, so callers never name this trait.
@@ -48,27 +48,12 @@ every other type is Item {
   fn squeeze(edit items: List<Self>, mask: Mask) -> List<Self> { by_swaps(edit items, mask) }
 }
 
-// For each mask of eight lanes, the shuffle that packs its set lanes at the front.
-const packing: [[u8; 8]; 256] = packing_table()
+// How many items ahead to ask for. A long list comes from beyond the processor's own cache.
+const read_ahead = 512
 
-fn packing_table() -> [[u8; 8]; 256] {
-  var shuffles = [[u8(0); 8]; 256]
-  for mask in 0..256 {
-    var packed = 0
-    for lane in 0..8 {
-      if ((mask >> lane) & 1) == 1 {
-        shuffles[mask][packed] = u8(lane)
-        packed += 1
-      }
-    }
-  }
-
-  shuffles
-}
-
-// Loads a row of items and shuffles it twice, once for its survivors and once for its holes. Each
-// result is stored whole, and the next store overwrites the lanes that weren't wanted. That's safe
-// in place, because the survivors' store never ends past the row that was just loaded.
+// Loads a row of items, shuffles its survivors to the front and stores it whole. The next store
+// overwrites the lanes that weren't wanted. That's safe in place, because a store never ends past
+// the row that was just loaded.
 simd fn by_shuffles<T: Plain, Lane: Plain, lanes>(
   edit items: List<T>,
   mask: Mask,
@@ -80,49 +65,79 @@ simd fn by_shuffles<T: Plain, Lane: Plain, lanes>(
   tested claim identical(items, those(old items, mask, false))
   tested claim identical(result, those(old items, mask, true))
 
-  if mask.holes == 0 { return [] }
-  var removed = List.filled(mask.holes + lanes, items[0])  // The last store needs a whole row.
-  all_lanes = u8((1 << lanes) - 1)
-  first_word = mask.first_word_with_hole()
-  whole_words = items.size / word_bits
-  var kept: Size = first_word * word_bits, gone: Size = 0
-  for index in first_word..whole_words {
-    word = mask.words[index]
+  by_words(edit items, mask, (edit all, start, to, survivors) => {
+    var kept = to
     for row_number in 0..word_bits / lanes {
-      at = index * word_bits + row_number * lanes
-      dead = u8.wrap(word >> (row_number * lanes)) & all_lanes
-      live = dead ^ all_lanes
+      at = start + row_number * lanes
+      live = u8.wrap(survivors >> (row_number * lanes)) & u8((1 << lanes) - 1)
+      if row_number % 2 == 0 { all.prefetch(at + read_ahead) }
 
       // Each loop is one vector instruction. A row of bytes that's copied whole, or passed to a
       // helper, goes through the stack and takes seven times as long.
-      filler = to_lane(items[at])
-      var row = [filler; lanes], survivors = [filler; lanes], leavers = [filler; lanes]
-      for k in 0..lanes { row[k] = to_lane(items[at + k]) }
-      for k in 0..lanes { survivors[k] = row[Int(packing[live][k] & u8(lanes - 1))] }
-      for k in 0..lanes { leavers[k] = row[Int(packing[dead][k] & u8(lanes - 1))] }
-      edit next_kept = items[kept..kept + lanes]
-      for k in 0..lanes { next_kept[k] = to_item(survivors[k]) }
-      edit next_gone = removed[gone..gone + lanes]
-      for k in 0..lanes { next_gone[k] = to_item(leavers[k]) }
-
+      filler = to_lane(all[at])
+      var row = [filler; lanes], packed = [filler; lanes]
+      for k in 0..lanes { row[k] = to_lane(all[at + k]) }
+      for k in 0..lanes { packed[k] = row[Int(packing[live][k] & u8(lanes - 1))] }
+      edit next = all[kept..kept + lanes]
+      for k in 0..lanes { next[k] = to_item(packed[k]) }
       kept += live.count_ones()
-      gone += dead.count_ones()
     }
-  }
+  })
+}
 
-  for at in whole_words * word_bits..items.size {
-    if mask.has(at) {
-      removed[gone] = items[at]
-      gone += 1
+// Copies out the holes of each section, and then calls `pack(items, start, to, survivors)` for each
+// of its words. That has to move the survivors among the 64 items from `start` back to `to`.
+inline fn by_words<T: Owned + Copy>(
+  edit items: List<T>,
+  mask: Mask,
+  pack: fn(edit [T], Size, Size, u64),
+) -> List<T> {
+  require items.size == mask.size
+
+  if mask.holes == 0 { return [] }
+  var removed = List.filled(mask.holes + batch, items[0])
+  first_word = mask.first_word_with_hole().round_down(section_words)
+  whole_words = items.size / word_bits
+  var kept: Size = first_word * word_bits, gone: Size = 0
+  for index in first_word..mask.words.size {
+    start = index * word_bits
+    if index % section_words == 0 {
+      count = mask.words[index..].first_items(section_words).sum(word => word.count_ones())
+      copy_holes(items[start..], mask.offsets[gone..], count, edit removed[gone..])
+      gone += count
+    }
+
+    survivors = ~mask.words[index]
+    if index < whole_words {
+      pack(edit items, start, kept, survivors)
+      kept += survivors.count_ones()
     } else {
-      items[kept] = items[at]
-      kept += 1
+      for bit in 0..items.size - start {
+        items[kept] = items[start + bit]
+        kept += Int((survivors >> bit) & 1)
+      }
     }
   }
 
   items.truncate(kept)
   removed.truncate(gone)
   removed
+}
+
+// Copies the first `count` of the items at these offsets, and may copy up to a batch more. That's
+// faster than stopping at the right one, and the next section's holes overwrite them.
+inline fn copy_holes<T: Owned + Copy>(rest: [T], offsets: [u8], count: Size, edit out: [T]) {
+  if rest.size < section_size {
+    for k in 0..count { out[k] = rest[offsets[k]] }
+    return
+  }
+
+  section = rest[..section_size]  // Any offset is inside this, so they need no guards.
+  for first in 0..count by batch {
+    from = offsets[first..first + batch]
+    edit next = out[first..first + batch]
+    for k in 0..batch { next[k] = section[from[k]] }
+  }
 }
 
 // For items that don't fit in a lane, such as records and texts. Survivors are swapped forward, so

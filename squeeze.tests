@@ -51,9 +51,9 @@ test "every mask of a row agrees with the plain version" {
   expect each_way_agrees(List.filled_by(256 * 8, at => (((at / 8) >> (at % 8)) & 1) == 1))
 }
 
-test "a lone hole or a lone survivor can be on either side of a word's edge" {
-  for size in [1, 63, 64, 65, 127, 128, 129, 200] {
-    for lone in [0, 7, 8, 62, 63, 64, 127, 128, size - 1] {
+test "a lone hole or a lone survivor can be on either side of a word's or a section's edge" {
+  for size in [1, 63, 64, 65, 127, 128, 129, 200, 255, 256, 257, 520] {
+    for lone in [0, 7, 8, 62, 63, 64, 127, 128, 255, 256, size - 1] {
       expect each_way_agrees(List.filled_by(size, at => at == lone))
       expect each_way_agrees(List.filled_by(size, at => at != lone))
     }
