@@ -1,10 +1,11 @@
 // Closes the gaps in one list.
 import masks
+import ./flat { Flat }
 import ./mask { Mask, batch, packing, section_size, section_words, word_bits }
 
 // The type of a list's items chooses how the list is squeezed. Every type that can be copied has
 // an answer here, so callers never name this trait.
-pub trait Item: Owned + Copy {
+pub trait Item: Owned + Copy + Flat {
   // Takes the marked items out and returns them. Both parts keep their order.
   internal squeeze(edit items: List<Self>, mask: Mask) -> List<Self>
 }
@@ -45,7 +46,9 @@ Bool is Item {
 }
 
 every other type is Item {
-  fn squeeze(edit items: List<Self>, mask: Mask) -> List<Self> { by_swaps(edit items, mask) }
+  fn squeeze(edit items: List<Self>, mask: Mask) -> List<Self> {
+    if Self.is_flat { by_copies(edit items, mask) } else { by_swaps(edit items, mask) }
+  }
 }
 
 // How many items ahead to ask for. A long list comes from beyond the processor's own cache.
@@ -81,6 +84,28 @@ simd fn by_shuffles<T: Plain, Lane: Plain, lanes>(
       edit next = all[kept..kept + lanes]
       for k in 0..lanes { next[k] = to_item(packed[k]) }
       kept += live.count_ones()
+    }
+  })
+}
+
+// For records of numbers. It copies every item, and the next one overwrites a hole, so it has no
+// branches to guess.
+simd fn by_copies<T: Owned + Copy>(edit items: List<T>, mask: Mask) -> List<T> {
+  require items.size == mask.size
+  tested claim identical(items, those(old items, mask, false))
+  tested claim identical(result, those(old items, mask, true))
+
+  by_words(edit items, mask, (edit all, start, to, survivors) => {
+    var kept = to
+    for row_number in 0..word_bits / 8 {
+      at = start + row_number * 8
+      live = survivors >> (row_number * 8)
+      all.prefetch(at + read_ahead)
+      all.prefetch(at + read_ahead + 4)
+      for k in 0..8 {
+        all[kept] = all[at + k]
+        kept += Int((live >> k) & 1)
+      }
     }
   })
 }
@@ -140,7 +165,7 @@ inline fn copy_holes<T: Owned + Copy>(rest: [T], offsets: [u8], count: Size, edi
   }
 }
 
-// For items that don't fit in a lane, such as records and texts. Survivors are swapped forward, so
+// For items that may be costly to copy, such as texts. Survivors are swapped forward, so
 // only the removed items are copied.
 fn by_swaps<T: Owned + Copy>(edit items: List<T>, mask: Mask) -> List<T> {
   require items.size == mask.size

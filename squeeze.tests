@@ -27,7 +27,10 @@ fn agrees<T: Item + Equal>(is_hole: [Bool], item_at: fn(Int) -> T) -> Bool {
 }
 
 fn each_way_agrees(is_hole: [Bool]) -> Bool {
-  agrees(is_hole, at => u32(at)) and agrees(is_hole, at => at) and agrees(is_hole, at => "{at}")
+  agrees(is_hole, at => u32(at))
+    and agrees(is_hole, at => at)
+    and agrees(is_hole, at => "{at}")
+    and agrees(is_hole, at => (u16(at), F32(at)))
 }
 
 data Point { x: F32, y: F32, z: F32 }
