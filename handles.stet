@@ -4,11 +4,13 @@
 // tracked in blocks of 64 neighbors, and each has a lane in its block for life. Its position is the
 // block's start, plus the number of earlier lanes that haven't been swept out.
 import masks { Lane64 }
+import cpu/simd512
 import ./bits { deposit, rank, select }
 import ./mask { Mask, word_bits }
 
 const max_blocks = u32.max_value()
 const all_lanes = u64.max_value()
+const row_size = 32
 
 // Tells a slot's present block from its earlier ones. It never wraps, since a slot that reaches the
 // last generation isn't used again. That loses 20 bytes in 2^32 entries.
@@ -104,12 +106,12 @@ pub fn HandleTable.find(self, ticket: Ticket) -> Int? {
 pub fn HandleTable.follow_sweep(edit self, mask: Mask) {
   if mask.holes == 0 { return }
 
+  drop_lanes(edit @slots, @order, mask)
   var kept: Size = 0, start: Size = 0
   @directory.push(0)  // The last block may start past the last 64th position.
   for index in 0..@order.size {
     slot = @order[index]
     edit block = @slots[slot]
-    block.present &= ~deposit(mask.word_from(block.start), block.present)
     block.start = start
     if block.present != 0 {
       // Of the blocks that write here, the last is the one that has this 64th position.
@@ -125,6 +127,21 @@ pub fn HandleTable.follow_sweep(edit self, mask: Mask) {
   @order.truncate(kept)
   @covered = start
   @directory.truncate(start.ceil_div(word_bits))
+}
+
+// Clears the lanes of the marked entries, for a row of blocks at a time.
+simd fn drop_lanes(edit slots: [Block], order: [u32], mask: Mask) {
+  simd512.enable()
+  var holes = [u64(0); row_size], present = [u64(0); row_size], dropped = [u64(0); row_size]
+  for row in order.chunks(row_size) {
+    for k, slot in row {
+      holes[k] = mask.word_from(slots[slot].start)
+      present[k] = slots[slot].present
+    }
+
+    for k in 0..row_size { dropped[k] = deposit(holes[k], present[k]) }
+    for k, slot in row { slots[slot].present &= ~dropped[k] }
+  }
 }
 
 // Whether a ticket's block has been made, and the ticket finds nothing.
