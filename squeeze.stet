@@ -1,11 +1,9 @@
 // Closes the gaps in one list.
-import masks
-import ./flat { Flat }
 import ./mask { Mask, batch, packing, section_size, section_words, word_bits }
 
 // The type of a list's items chooses how the list is squeezed. Every type that can be copied has
 // an answer here, so callers never name this trait.
-pub trait Item: Owned + Copy + Flat {
+pub trait Item: Owned + Copy {
   // Takes the marked items out and returns them. Both parts keep their order.
   internal squeeze(edit items: List<Self>, mask: Mask) -> List<Self>
 }
@@ -45,10 +43,10 @@ Bool is Item {
   }
 }
 
+// Records of numbers could be copied a little faster than they're swapped. But to find them, a
+// block would have to look at their parts, and a caller who can't name the record wouldn't build.
 every other type is Item {
-  fn squeeze(edit items: List<Self>, mask: Mask) -> List<Self> {
-    if Self.is_flat { by_copies(edit items, mask) } else { by_swaps(edit items, mask) }
-  }
+  fn squeeze(edit items: List<Self>, mask: Mask) -> List<Self> { by_swaps(edit items, mask) }
 }
 
 // How many items ahead to ask for. A long list comes from beyond the processor's own cache.
@@ -68,7 +66,7 @@ simd fn by_shuffles<T: Plain, Lane: Plain, lanes>(
   tested claim identical(items, those(old items, mask, false))
   tested claim identical(result, those(old items, mask, true))
 
-  by_words(edit items, mask, (edit all, start, to, survivors) => {
+  by_words(edit items, mask, copy_holes, (edit all, start, to, survivors) => {
     var kept = to
     for row_number in 0..word_bits / lanes {
       at = start + row_number * lanes
@@ -88,14 +86,14 @@ simd fn by_shuffles<T: Plain, Lane: Plain, lanes>(
   })
 }
 
-// For records of numbers. It copies every item, and the next one overwrites a hole, so it has no
-// branches to guess.
-simd fn by_copies<T: Owned + Copy>(edit items: List<T>, mask: Mask) -> List<T> {
+// For items that don't fit in a lane, such as records and texts. Survivors are swapped forward, so
+// only the removed items are copied. A hole is swapped too, with another, which saves a branch.
+simd fn by_swaps<T: Owned + Copy>(edit items: List<T>, mask: Mask) -> List<T> {
   require items.size == mask.size
   tested claim identical(items, those(old items, mask, false))
   tested claim identical(result, those(old items, mask, true))
 
-  by_words(edit items, mask, (edit all, start, to, survivors) => {
+  by_words(edit items, mask, push_holes, (edit all, start, to, survivors) => {
     var kept = to
     for row_number in 0..word_bits / 8 {
       at = start + row_number * 8
@@ -103,33 +101,40 @@ simd fn by_copies<T: Owned + Copy>(edit items: List<T>, mask: Mask) -> List<T> {
       all.prefetch(at + read_ahead)
       all.prefetch(at + read_ahead + 4)
       for k in 0..8 {
-        all[kept] = all[at + k]
+        all.swap(kept, at + k)
         kept += Int((live >> k) & 1)
       }
     }
   })
 }
 
-// Copies out the holes of each section, and then calls `pack(items, start, to, survivors)` for each
-// of its words. That has to move the survivors among the 64 items from `start` back to `to`.
+// For each section, calls `save(section, offsets, count, edit removed)` to copy its holes out. Then
+// it calls `pack(edit items, start, to, survivors)` for each of the section's words, which has to
+// move the survivors among the 64 items from `start` back to `to`.
 inline fn by_words<T: Owned + Copy>(
   edit items: List<T>,
   mask: Mask,
+  save: fn([T], [u8], Size, edit List<T>),
   pack: fn(edit [T], Size, Size, u64),
 ) -> List<T> {
   require items.size == mask.size
 
   if mask.holes == 0 { return [] }
-  var removed = List.filled(mask.holes + batch, items[0])
+  var removed = List<T>()
+  removed.reserve_exact(mask.holes + batch)
   first_word = mask.first_word_with_hole().round_down(section_words)
   whole_words = items.size / word_bits
-  var kept: Size = first_word * word_bits, gone: Size = 0
+  var kept: Size = first_word * word_bits
   for index in first_word..mask.words.size {
     start = index * word_bits
     if index % section_words == 0 {
       count = mask.words[index..].first_items(section_words).sum(word => word.count_ones())
-      copy_holes(items[start..], mask.offsets[gone..], count, edit removed[gone..])
-      gone += count
+      save(
+        items[start..].first_items(section_size),
+        mask.offsets[removed.size..],
+        count,
+        edit removed,
+      )
     }
 
     survivors = ~mask.words[index]
@@ -138,65 +143,34 @@ inline fn by_words<T: Owned + Copy>(
       kept += survivors.count_ones()
     } else {
       for bit in 0..items.size - start {
-        items[kept] = items[start + bit]
+        items.swap(kept, start + bit)
         kept += Int((survivors >> bit) & 1)
       }
     }
   }
 
   items.truncate(kept)
-  removed.truncate(gone)
   removed
 }
 
-// Copies the first `count` of the items at these offsets, and may copy up to a batch more. That's
-// faster than stopping at the right one, and the next section's holes overwrite them.
-inline fn copy_holes<T: Owned + Copy>(rest: [T], offsets: [u8], count: Size, edit out: [T]) {
-  if rest.size < section_size {
-    for k in 0..count { out[k] = rest[offsets[k]] }
-    return
-  }
+// Copies the items at the first `count` of these offsets.
+inline fn push_holes<T: Owned + Copy>(section: [T], offsets: [u8], count: Size, edit out: List<T>) {
+  for offset in offsets[..count] { out.push(section[offset]) }
+}
 
-  section = rest[..section_size]  // Any offset is inside this, so they need no guards.
+// The same for numbers. It's faster to copy whole batches, and then drop the extra items.
+inline fn copy_holes<T: Plain>(section: [T], offsets: [u8], count: Size, edit out: List<T>) {
+  if section.size != section_size { return push_holes(section, offsets, count, edit out) }
+
+  end = out.size + count
   for first in 0..count by batch {
     from = offsets[first..first + batch]
-    edit next = out[first..first + batch]
-    for k in 0..batch { next[k] = section[from[k]] }
-  }
-}
-
-// For items that may be costly to copy, such as texts. Survivors are swapped forward, so
-// only the removed items are copied.
-fn by_swaps<T: Owned + Copy>(edit items: List<T>, mask: Mask) -> List<T> {
-  require items.size == mask.size
-  tested claim identical(items, those(old items, mask, false))
-  tested claim identical(result, those(old items, mask, true))
-
-  if mask.holes == 0 { return [] }
-  var removed = List<T>()
-  removed.reserve_exact(mask.holes)
-  first_word = mask.first_word_with_hole()
-  var kept: Size = first_word * word_bits
-  for index in first_word..mask.words.size {
-    start = index * word_bits
-    in_list = u64.max_value() >> max(0, start + word_bits - items.size)
-    var dead = mask.words[index], live = ~dead & in_list
-
-    // The holes go first, since the swaps move them.
-    while dead != 0 {
-      removed.push(items[start + masks.first_set_bit(dead)])
-      dead = masks.clear_first_set_bit(dead)
-    }
-
-    while live != 0 {
-      items.swap(kept, start + masks.first_set_bit(live))
-      kept += 1
-      live = masks.clear_first_set_bit(live)
-    }
+    var row = [section[0]; batch]
+    for k in 0..batch { row[k] = section[from[k]] }
+    out.extend(row)
   }
 
-  items.truncate(kept)
-  removed
+  out.truncate(end)
 }
 
 // The items that are holes, or those that aren't, in order.
