@@ -10,6 +10,7 @@ import ./lists as parallel { check_size, common_size }
 import ./marks { Marks }
 import ./mask { Mask }
 import ./share
+import ./threads { squeeze_all }
 
 // What a pool can hold: a List, or a `data` record or tuple whose fields are all Lists or more such
 // records. There's nothing to declare.
@@ -123,7 +124,7 @@ pub fn Pool.sweep(edit self) -> L fails WrongSize {
 
   check_size(@lists, @size())
   mask = Mask(@marks)
-  removed = @lists.squeeze(mask)
+  removed = squeeze_all(edit @lists, mask)
   @handles.follow_sweep(mask)
   @marks.follow_sweep()
   removed

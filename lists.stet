@@ -27,8 +27,18 @@ pub trait Lists: Owned edits, builds {
   // Moves all of `more`'s items to the ends of these lists.
   internal take_from(edit self, edit more: Self)
 
-  // Takes the marked entries out of every list, and returns them in lists of their own.
-  internal squeeze(edit self, mask: Mask) -> Self
+  // Takes the marked entries out of every list that isn't empty, and returns them in lists of
+  // their own.
+  internal squeeze(edit self, mask: Mask) -> Self uses nothing
+
+  // Returns the sum of the items' costs, for the lists that aren't empty.
+  internal entry_cost(self) -> Size
+
+  internal list_count() -> Size
+  internal empty() -> Self
+
+  // Swaps the list that has this number with `other`'s, or does nothing if there's no such list.
+  internal swap_list(edit self, edit other: Self, number: Int)
 }
 
 List<T: Item> is Lists {
@@ -40,7 +50,21 @@ List<T: Item> is Lists {
 
   fn take_from(edit self, edit more: List<T>) { @append(more.take()) }
 
-  fn squeeze(edit self, mask: Mask) -> List<T> { T.squeeze(edit self, mask) }
+  fn squeeze(edit self, mask: Mask) -> List<T> {
+    if @is_empty() { [] } else { T.squeeze(edit self, mask) }
+  }
+
+  fn entry_cost(self) -> Size {
+    if @is_empty() { 0 } else { T.cost }
+  }
+
+  fn list_count() -> Size { 1 }
+
+  fn empty() -> List<T> { [] }
+
+  fn swap_list(edit self, edit other: List<T>, number: Int) {
+    if number == 0 { swap(edit self, edit other) }
+  }
 }
 
 every record of Lists is Lists {
@@ -71,6 +95,30 @@ every record of Lists is Lists {
   fn squeeze(edit self, mask: Mask) -> Self {
     _ = has_no_rules<Self>
     Self { for part => self[part].squeeze(mask) } catch _ { panic("has_no_rules refuses rules") }
+  }
+
+  fn entry_cost(self) -> Size {
+    var cost: Size = 0
+    for part in Self { cost += self[part].entry_cost() }
+    cost
+  }
+
+  fn list_count() -> Size {
+    var count: Size = 0
+    for _<F> in Self { count += F.list_count() }
+    count
+  }
+
+  fn empty() -> Self {
+    Self { for _<F> => F.empty() } catch _ { panic("has_no_rules refuses rules") }
+  }
+
+  fn swap_list(edit self, edit other: Self, number: Int) {
+    var first = 0
+    for part<F> in Self {
+      self[part].swap_list(edit other[part], number - first)
+      first += F.list_count()
+    }
   }
 }
 

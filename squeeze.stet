@@ -4,8 +4,11 @@ import ./mask { Mask, batch, packing, section_size, section_words, word_bits }
 // The type of a list's items chooses how the list is squeezed. Every type that can be copied has
 // an answer here, so callers never name this trait.
 pub trait Item: Owned + Copy {
+  // Roughly how long an item takes to squeeze, where a narrow number takes 1.
+  const cost: Size
+
   // Takes the marked items out and returns them. Both parts keep their order.
-  internal squeeze(edit items: List<Self>, mask: Mask) -> List<Self>
+  internal squeeze(edit items: List<Self>, mask: Mask) -> List<Self> uses nothing
 }
 
 // Numbers that are shuffled eight at a time.
@@ -19,6 +22,8 @@ i32 is Narrow
 F32 is Narrow
 
 every Narrow is Item {
+  cost = 1
+
   fn squeeze(edit items: List<Self>, mask: Mask) -> List<Self> {
     by_shuffles<Self, Self, 8>(edit items, mask, item => item, lane => lane)
   }
@@ -31,6 +36,8 @@ Int is Wide
 F64 is Wide
 
 every Wide is Item {
+  cost = 2
+
   fn squeeze(edit items: List<Self>, mask: Mask) -> List<Self> {
     by_shuffles<Self, Self, 4>(edit items, mask, item => item, lane => lane)
   }
@@ -38,6 +45,8 @@ every Wide is Item {
 
 // Only a row of numbers is compiled to a shuffle, so Bools travel as bytes.
 Bool is Item {
+  cost = 1
+
   fn squeeze(edit items: List<Bool>, mask: Mask) -> List<Bool> {
     by_shuffles<Bool, u8, 8>(edit items, mask, item => u8(item), lane => lane != 0)
   }
@@ -46,6 +55,8 @@ Bool is Item {
 // Records of numbers could be copied a little faster than they're swapped. But to find them, a
 // block would have to look at their parts, and a caller who can't name the record wouldn't build.
 every other type is Item {
+  cost = 4
+
   fn squeeze(edit items: List<Self>, mask: Mask) -> List<Self> { by_swaps(edit items, mask) }
 }
 

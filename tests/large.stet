@@ -1,5 +1,6 @@
 // Sweeps a million entries of every kind of item, for test/large.sh. The other tests run vector
-// code a lane at a time, so this is the one that tries the processor's real shuffles.
+// code a lane at a time, so this is the one that tries the processor's real shuffles, and real
+// threads.
 import dense_pool { Handle, Pool, Share }
 import random
 
@@ -12,11 +13,13 @@ data Everything {
   words: (List<u32>, List<i32>, List<F32>),
   longs: (List<u64>, List<F64>),
   others: (List<Point>, List<Text>),
+  sharers: (List<Frozen<Text>>, List<Frozen<Text>>),
 }
 
 // Every value of an entry comes from its id, and uses all the bits of its type.
 fn entries(ids: [Int]) -> Everything {
   bits = ids.map(id => u64(id) *% 0x9e37_79b9_7f4a_7c15)
+  names = ids.first_items(1).map(_ => Frozen.of("one count for both lists")).repeat(ids.size)
   Everything {
     id: ids.list(),
     bytes: (bits.map(n => u8.wrap(n)), bits.map(n => i8.wrap(n >> 8)), bits.map(n => n >> 63 == 1)),
@@ -24,6 +27,7 @@ fn entries(ids: [Int]) -> Everything {
     words: (bits.map(n => u32.wrap(n)), bits.map(n => i32.wrap(n >> 32)), bits.map(n => F32(n))),
     longs: (bits, bits.map(n => F64(n))),
     others: (ids.map(id => Point { x: F32(id), y: 0.5, z: F32(-id) }), ids.map(id => "{id}")),
+    sharers: (names, names),
   }
 }
 
