@@ -6,8 +6,18 @@ pub inline fn rank(word: u64, bit: Lane64) -> Size {
   (word & ~(u64.max_value() <<% bit)).count_ones()
 }
 
-// Returns the set bit that has `n` others below it, or 64 if there's none.
-pub fn select(word: u64, n: Lane64) -> Size { deposit(u64(1) << n, word).trailing_zeros() }
+// Returns the set bit that has `n` others below it. It's a binary search with no branches.
+pub fn select(word: u64, n: Size) -> Lane64 {
+  require n < word.count_ones()
+
+  var bit: Lane64 = 0
+  for round in reverse 0..6 {
+    higher = bit | (1 << round)
+    bit |= Int(rank(word, higher) <= n) << round
+  }
+
+  bit
+}
 
 // Spreads the low bits of `bits` over the set bits of `places`, in order, as x86's PDEP does. It
 // has no branches or tables, so a loop of these can be vectorized. See Hacker's Delight, section

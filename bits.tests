@@ -6,7 +6,7 @@ fn agrees(bits: u64, word: u64) -> Bool {
   places = set_bits(word)
   deposited = set_bits(bits).filter_map(n => places.get(n).map(place => place))
   set_bits(deposit(bits, word)) == deposited
-    and set_bits(bits).all(n => select(word, n) == (places.get(n) else 64))
+    and List.filled_by(places.size, n => Int(select(word, n))) == places
     and set_bits(bits).all(bit => rank(word, bit) == places.count(place => place < bit))
 }
 

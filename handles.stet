@@ -104,12 +104,14 @@ pub fn HandleTable.find(self, ticket: Ticket) -> Int? {
 
 // Follows a sweep: drops the lanes of the marked entries, and moves each block to its new start.
 pub fn HandleTable.follow_sweep(edit self, mask: Mask) {
-  if mask.holes == 0 { return }
+  first_word = mask.first_word_with_hole()
+  if mask.holes == 0 or first_word >= @directory.size { return }
 
-  drop_lanes(edit @slots, @order, mask)
-  var kept: Size = 0, start: Size = 0
+  first = Size(@directory[first_word])
+  drop_lanes(edit @slots, @order[first..], mask)
+  var kept = first, start = @slots[@order[first]].start
   @directory.push(0)  // The last block may start past the last 64th position.
-  for index in 0..@order.size {
+  for index in first..@order.size {
     slot = @order[index]
     edit block = @slots[slot]
     block.start = start
@@ -139,7 +141,7 @@ simd fn drop_lanes(edit slots: [Block], order: [u32], mask: Mask) {
       present[k] = slots[slot].present
     }
 
-    for k in 0..row_size { dropped[k] = deposit(holes[k], present[k]) }
+    for k in 0..row.size { dropped[k] = deposit(holes[k], present[k]) }
     for k, slot in row { slots[slot].present &= ~dropped[k] }
   }
 }

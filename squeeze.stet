@@ -1,4 +1,5 @@
 // Closes the gaps in one list.
+import masks
 import ./mask { Mask, batch, packing, section_size, section_words, word_bits }
 
 // The type of a list's items chooses how the list is squeezed. Every type that can be copied has
@@ -98,7 +99,7 @@ simd fn by_shuffles<T: Plain, Lane: Plain, lanes>(
 }
 
 // For items that don't fit in a lane, such as records and texts. Survivors are swapped forward, so
-// only the removed items are copied. A hole is swapped too, with another, which saves a branch.
+// only the removed items are copied.
 simd fn by_swaps<T: Owned + Copy>(edit items: List<T>, mask: Mask) -> List<T> {
   require items.size == mask.size
   tested claim identical(items, those(old items, mask, false))
@@ -106,15 +107,13 @@ simd fn by_swaps<T: Owned + Copy>(edit items: List<T>, mask: Mask) -> List<T> {
 
   by_words(edit items, mask, push_holes, (edit all, start, to, survivors) => {
     var kept = to
-    for row_number in 0..word_bits / 8 {
-      at = start + row_number * 8
-      live = survivors >> (row_number * 8)
+    var live = survivors
+    while live != 0 {
+      at = start + masks.first_set_bit(live)
       all.prefetch(at + read_ahead)
-      all.prefetch(at + read_ahead + 4)
-      for k in 0..8 {
-        all.swap(kept, at + k)
-        kept += Int((live >> k) & 1)
-      }
+      all.swap(kept, at)
+      kept += 1
+      live = masks.clear_first_set_bit(live)
     }
   })
 }
