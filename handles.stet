@@ -60,6 +60,7 @@ pub fn HandleTable.new() -> HandleTable { HandleTable {} }
 
 // Returns the ticket of the entry at this position, which is the same each time.
 pub inline fn HandleTable.ticket_for(edit self, position: Size) -> Ticket fails TooManyHandles {
+  claim if succeeds { @has_made_block_for(result) }
   tested claim if succeeds { @find(result) == position }
 
   if position >= @covered {
@@ -112,6 +113,8 @@ pub fn HandleTable.follow_sweep(edit self, mask: Mask) {
   var kept = first, start = @slots[@order[first]].start
   @directory.push(0)  // The last block may start past the last 64th position.
   for index in first..@order.size {
+    invariant only_lost_lanes(old @slots, @slots)
+
     slot = @order[index]
     edit block = @slots[slot]
     block.start = start
@@ -133,22 +136,40 @@ pub fn HandleTable.follow_sweep(edit self, mask: Mask) {
 
 // Clears the lanes of the marked entries, for a row of blocks at a time.
 simd fn drop_lanes(edit slots: [Block], order: [u32], mask: Mask) {
+  claim only_lost_lanes(old slots, slots)
+
   simd512.enable()
   var holes = [u64(0); row_size], present = [u64(0); row_size], dropped = [u64(0); row_size]
   for row in order.chunks(row_size) {
+    invariant only_lost_lanes(old slots, slots)
+
     for k, slot in row {
       holes[k] = mask.word_from(slots[slot].start)
       present[k] = slots[slot].present
     }
 
     for k in 0..row.size { dropped[k] = deposit(holes[k], present[k]) }
-    for k, slot in row { slots[slot].present &= ~dropped[k] }
+    for k, slot in row {
+      invariant only_lost_lanes(old slots, slots)
+
+      slots[slot].present &= ~dropped[k]
+    }
   }
 }
 
-// Whether a ticket's block has been made, and the ticket finds nothing.
+// Whether the blocks have the same generations as before, and have gained no lanes.
+spec fn only_lost_lanes(before: [Block], after: [Block]) -> Bool {
+  after.size == before.size and every slot in 0..after.size {
+    after[slot].generation == before[slot].generation
+      and (after[slot].present & ~before[slot].present) == 0
+  }
+}
+
+pub spec fn HandleTable.has_made_block_for(self, ticket: Ticket) -> Bool {
+  @slots.get(ticket.slot) is some(block) and ticket.generation() <= block.generation
+}
+
+// Whether a ticket could have been given out, and finds nothing.
 pub spec fn HandleTable.has_expired(self, ticket: Ticket) -> Bool {
-  @slots.get(ticket.slot) is some(block)
-    and ticket.generation() <= block.generation
-    and @find(ticket) is none
+  @has_made_block_for(ticket) and @find(ticket) is none
 }

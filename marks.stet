@@ -61,9 +61,21 @@ inline fn Marks.add_row(edit self, start: Size, found: [u8; row_size]) {
   require start + row_size <= @size()
   claim @size() == old @size() and @holes >= old @holes
 
-  edit row = @flags[start..start + row_size]
-  @holes += masks.bitmask_x64(k => (found[k] != 0) & (row[k] == 0)).count_ones()
-  for k in 0..row_size { row[k] |= found[k] }
+  fresh = masks.bitmask_x64(k => (found[k] != 0) & (@flags[start + k] == 0))
+  spec var left = fresh
+  for k in 0..row_size {
+    invariant left == if k == row_size { 0 } else { fresh >> k }
+    invariant @flags.size == old @flags.size
+    invariant every at in start + k..@flags.size { @flags[at] == (old @flags)[at] }
+    invariant @flags.count(flag => flag != 0) + left.count_ones() == @holes + fresh.count_ones()
+
+    prove ((left & 1) == 1) == (found[k] != 0 and @flags[start + k] == 0)
+    prove left.count_ones() == (left >> 1).count_ones() + Int(left & 1) by bits
+    @flags[start + k] |= found[k]
+    spec left = left >> 1
+  }
+
+  @holes += fresh.count_ones()
 }
 
 // Covers some more entries, none of which is a hole.
