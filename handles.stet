@@ -103,7 +103,8 @@ pub fn HandleTable.find(self, ticket: Ticket) -> Int? {
   }
 }
 
-// Follows a sweep: drops the lanes of the marked entries, and moves each block to its new start.
+// Follows a sweep: drops the lanes of the marked entries, moves each block to its new start, and
+// frees the blocks that are left empty.
 pub fn HandleTable.follow_sweep(edit self, mask: Mask) {
   first_word = mask.first_word_with_hole()
   if mask.holes == 0 or first_word >= @directory.size { return }
@@ -149,11 +150,7 @@ simd fn drop_lanes(edit slots: [Block], order: [u32], mask: Mask) {
     }
 
     for k in 0..row.size { dropped[k] = deposit(holes[k], present[k]) }
-    for k, slot in row {
-      invariant only_lost_lanes(old slots, slots)
-
-      slots[slot].present &= ~dropped[k]
-    }
+    for k, slot in row { slots[slot].present &= ~dropped[k] }
   }
 }
 

@@ -34,6 +34,7 @@ pub trait Lists: Owned edits, builds {
   // Returns the sum of the items' costs, for the lists that aren't empty.
   internal entry_cost(self) -> Size
 
+  // These three let each list be taken out by itself, in a record whose other lists are empty.
   internal list_count() -> Size
   internal empty() -> Self
 

@@ -62,6 +62,9 @@ inline fn Marks.add_row(edit self, start: Size, found: [u8; row_size]) {
   claim @size() == old @size() and @holes >= old @holes
 
   fresh = masks.bitmask_x64(k => (found[k] != 0) & (@flags[start + k] == 0))
+
+  // For the proof, `left` is the new holes that are still to be flagged, and the flags from `k` on
+  // are as they were.
   spec var left = fresh
   for k in 0..row_size {
     invariant left == if k == row_size { 0 } else { fresh >> k }

@@ -106,8 +106,7 @@ simd fn by_swaps<T: Owned + Copy>(edit items: List<T>, mask: Mask) -> List<T> {
   tested claim identical(result, those(old items, mask, true))
 
   by_words(edit items, mask, push_holes, (edit all, start, to, survivors) => {
-    var kept = to
-    var live = survivors
+    var kept = to, live = survivors
     while live != 0 {
       at = start + masks.first_set_bit(live)
       all.prefetch(at + read_ahead)
