@@ -56,14 +56,22 @@ demo/main.stet is a larger example, a fountain of sparks: `stet build demo/main.
 
 Lists of Bools and of the built-in numbers up to 64 bits are shuffled, eight items at a time, or four if they're 64-bit. Items of any other type that can be copied, such as records, texts and ranged numbers, are moved one at a time. So for the fastest sweep, keep a position as `x`, `y` and `z` lists, and not as one list of records.
 
-bench/main.stet marks and sweeps five lists (two F32s, a u16, a u8 and an Int), and compares that with a `retain` on each. To run it, use `stet build bench/main.stet -o tmp/bench && tmp/bench`. These are microseconds on a 2 GHz Xeon with AVX-512. With AVX2 alone, they're up to about a quarter more at these sizes.
+- **A large sweep uses several cores,** with a list to each. That starts at about 200,000 entries in four lists of F32s, or fewer in more lists. `STET_CORES=1` keeps it on one. Since it may use threads, a native program gets Stet's full runtime, which adds 1 MB and allocates a little more slowly.
+- **Handles are cheap.** One takes 8 bytes, and a sweep updates them 64 entries at a time. Apart from your lists, a pool takes a byte an entry, and about a byte more once it has handles. If long-lived entries are scattered thinly among short-lived ones, that can rise to 28 bytes.
+- **A plain loop that skips the holes can be vectorized,** if it does simple arithmetic on the lists at `at` and begins with `if pool.is_marked(at) { continue }`.
 
-| Entries | Dead | `retain` | Pool | With handles to 1% | With handles to all |
-|-:|-:|-:|-:|-:|-:|
-| 100,000 | 1% | 460 | 120 | 160 | 300 |
-| 100,000 | 10% | 1,000 | 160 | 220 | 400 |
-| 100,000 | 50% | 2,900 | 240 | 320 | 540 |
-| 1,000,000 | 10% | 10,900 | 2,800 | 3,600 | 8,200 |
+The times below are from four cores of a 2 GHz Xeon with AVX-512. With AVX2 alone, they're up to about a fifth more. To run a benchmark, use `stet build bench/main.stet -o tmp/bench && tmp/bench`.
+
+bench/particles.stet runs 5,000 steps of a game with 200,000 particles in eleven lists, in 2.2 s. It then runs 300 steps of a million that all have handles, in 0.8 s and 82 MB. Half of that time is the caller's own walk over the lists. bench/unusual.stet times a tiny pool, texts and scattered handles.
+
+bench/main.stet marks and sweeps five lists (two F32s, a u16, a u8 and an Int), and compares that with a `retain` on each. These are microseconds.
+
+| Entries | Dead | `retain` | Pool | With handles to all |
+|-:|-:|-:|-:|-:|
+| 100,000 | 1% | 430 | 110 | 130 |
+| 100,000 | 10% | 900 | 130 | 150 |
+| 100,000 | 50% | 2,700 | 200 | 220 |
+| 1,000,000 | 10% | 9,500 | 1,000 | 1,100 |
 
 ## What's proved, and what's tested
 
@@ -71,15 +79,15 @@ bench/main.stet marks and sweeps five lists (two F32s, a u16, a u8 and an Int), 
 - `sweep_if_due` changes nothing unless the count of holes exceeds your share. If it does exceed it, and the check of the lists' sizes passes, it sweeps. The comparison is exact, and the count always equals the number of marks.
 - A sweep or an append that fails changes nothing.
 - A handle never finds a marked entry.
-- Once a sweep has freed a handle's slot, the handle never finds anything again, whoever gets the slot. That a sweep frees the right slots is only tested.
+- Once a sweep has dropped a handle from the table of handles, it never finds anything again, whoever gets its slot. That a sweep drops the right ones is only tested.
 
 **Only tested**
 - Survivors keep their order and their values, and a sweep returns exactly the marked entries.
-- A handle follows its own entry until that's marked.
+- A new handle finds its own entry, and follows it until that's marked.
 - `mark_where` marks the right entries, and the check of sizes refuses the right lists.
 
-The tests compare the pool with a plain list of rows on generated steps, and the shuffles with a plain loop on every mask of a row. test/large.sh takes a million entries of every item type through the real vector instructions, with and without AVX-512.
+The tests compare the pool with a plain list of rows on generated steps, and the shuffles with a plain loop on every mask of a row. test/large.sh takes a million entries of every item type through the real vector instructions and threads, with and without AVX-512.
 
 **Checked at run time**
 - Passing a position outside the pool, or making a share over 100%, is a panic.
-- The position that a handle finds is checked to be inside the pool on every call.
+- The position that a handle finds is checked to be inside the pool on every call. Only another pool's handle could fail that, and it's reported gone.
