@@ -67,6 +67,11 @@ pub fn Pool.is_marked(self, position: Int) -> Bool {
 // Marks an entry for removal. Returns false if it was already marked.
 pub fn Pool.mark(edit self, position: Int) -> ignorable Bool {
   require 0 <= position < @size()
+  claim result == not (old self).is_marked(position)
+  claim @differs_only_in_marks(old self) and @hole_count() == old @hole_count() + Int(result)
+  claim every at in 0..@size() {
+    @is_marked(at) == ((old self).is_marked(at) or at == position)
+  }
 
   @marks.add(position)
 }
@@ -75,6 +80,11 @@ pub fn Pool.mark(edit self, position: Int) -> ignorable Bool {
 // weren't marked already. It's much faster than a loop of `mark`, since it doesn't branch on the
 // answers. For the same reason, it asks about the holes too.
 pub fn Pool.mark_where(edit self, is_dead: fn(L, Int) -> Bool) -> ignorable Size {
+  claim @differs_only_in_marks(old self) and @hole_count() == old @hole_count() + result
+  claim every at in 0..@size() {
+    @is_marked(at) == ((old self).is_marked(at) or is_dead(@lists, at))
+  }
+
   @marks.add_where(position => is_dead(@lists, position))
 }
 
@@ -99,6 +109,12 @@ pub fn Pool.find(self, handle: Handle<L>) -> Size? {
 
 // Marks a handle's entry for removal. Returns false if it was already gone.
 pub fn Pool.mark_handle(edit self, handle: Handle<L>) -> ignorable Bool {
+  spec found = (old self).find(handle)
+
+  claim result == (found is not none)
+  claim @differs_only_in_marks(old self) and @hole_count() == old @hole_count() + Int(result)
+  claim every at in 0..@size() { @is_marked(at) == ((old self).is_marked(at) or found == at) }
+
   @find(handle) is some(position) and @mark(position)
 }
 
@@ -128,4 +144,8 @@ pub fn Pool.sweep(edit self) -> L fails WrongSize {
   @handles.follow_sweep(mask)
   @marks.follow_sweep()
   removed
+}
+
+spec fn Pool.differs_only_in_marks(self, before: Pool<L>) -> Bool {
+  @size() == before.size() and identical(self, Pool { ..before, marks: @marks })
 }

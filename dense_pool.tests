@@ -167,3 +167,16 @@ test "entries can hold handles to each other" {
   _ = pool.sweep()
   expect pool.lists.target[0] is some(target) and pool.find(target) == 1
 }
+
+// The claims on mark_where don't cover a test that changes something, such as a random generator.
+test "mark_where asks about each entry once, in order, and marks by those answers" {
+  size = each(0, 1, 63, 64, 65, 200)
+  var pool = Pool(List.filled(size, 0), half), asked = List<Int>()
+  count = pool.mark_where((_, position) => {
+    asked.push(position)
+    asked.size % 3 == 0
+  })
+
+  expect asked == List.filled_by(size, at => at) and count == size / 3
+  expect asked.all(at => pool.is_marked(at) == (at % 3 == 2))
+}

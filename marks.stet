@@ -40,10 +40,15 @@ pub fn Marks.add(edit self, position: Int) -> Bool {
 // Makes a hole at each position that passes the test, and returns how many of them are new.
 pub simd fn Marks.add_where(edit self, is_dead: fn(Int) -> Bool) -> Size {
   claim @size() == old @size() and @holes == old @holes + result
+  claim every at in 0..@size() { @has(at) == ((old self).has(at) or is_dead(at)) }
 
   before = @holes
   whole_rows = @size() / row_size
   for index in 0..whole_rows {
+    invariant every at in 0..@size() {
+      @has(at) == ((old self).has(at) or (at < index * row_size and is_dead(at)))
+    }
+
     start = index * row_size
     var found = [u8(0); row_size]
     for k in 0..row_size { found[k] = u8(is_dead(start + k)) }
@@ -51,6 +56,10 @@ pub simd fn Marks.add_where(edit self, is_dead: fn(Int) -> Bool) -> Size {
   }
 
   for position in whole_rows * row_size..@size() {
+    invariant every at in 0..@size() {
+      @has(at) == ((old self).has(at) or (at < position and is_dead(at)))
+    }
+
     if is_dead(position) { _ = @add(position) }
   }
 
@@ -60,6 +69,9 @@ pub simd fn Marks.add_where(edit self, is_dead: fn(Int) -> Bool) -> Size {
 inline fn Marks.add_row(edit self, start: Size, found: [u8; row_size]) {
   require start + row_size <= @size()
   claim @size() == old @size() and @holes >= old @holes
+  claim every at in 0..@size() {
+    @has(at) == ((old self).has(at) or (start <= at < start + row_size and found[at - start] != 0))
+  }
 
   fresh = masks.bitmask_x64(k => (found[k] != 0) & (@flags[start + k] == 0))
 
@@ -70,6 +82,10 @@ inline fn Marks.add_row(edit self, start: Size, found: [u8; row_size]) {
     invariant left == if k == row_size { 0 } else { fresh >> k }
     invariant @flags.size == old @flags.size
     invariant every at in start + k..@flags.size { @flags[at] == (old @flags)[at] }
+    invariant every at in 0..start + k {
+      (@flags[at] != 0) == ((old @flags)[at] != 0 or (at >= start and found[at - start] != 0))
+    }
+
     invariant @flags.count(flag => flag != 0) + left.count_ones() == @holes + fresh.count_ones()
 
     prove ((left & 1) == 1) == (found[k] != 0 and @flags[start + k] == 0)
@@ -82,7 +98,12 @@ inline fn Marks.add_row(edit self, start: Size, found: [u8; row_size]) {
 }
 
 // Covers some more entries, none of which is a hole.
-pub fn Marks.grow_by(edit self, count: Size) { @flags.grow_by(count, 0) }
+pub fn Marks.grow_by(edit self, count: Size) {
+  claim @size() == old @size() + count and @holes == old @holes
+  claim every at in 0..@size() { @has(at) == (at < old @size() and (old self).has(at)) }
+
+  @flags.grow_by(count, 0)
+}
 
 // Follows a sweep, which leaves fewer entries and no holes.
 pub fn Marks.follow_sweep(edit self) {
