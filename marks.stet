@@ -1,5 +1,8 @@
 // Which entries of a pool are holes.
 import masks
+import ./bits { counts_all_ones, ones_below }
+
+part proofs/marks
 
 const row_size = 64
 
@@ -112,4 +115,22 @@ pub fn Marks.follow_sweep(edit self) {
   @flags.truncate(@size() - @holes)
   @flags.fill(0)
   @holes = 0
+}
+
+// Like `has`, but for any position. There are no holes outside the pool.
+pub spec fn Marks.is_hole(self, at: Int) -> Bool { 0 <= at < @flags.size and @flags[at] != 0 }
+
+// This is also where a sweep puts a hole among the removed entries.
+pub spec fn Marks.holes_before(self, at: Int) -> Int {
+  claim 0 <= result <= max(at, 0)
+
+  if at <= 0 { 0 } else { @holes_before(at - 1) + Int(@is_hole(at - 1)) }
+}
+
+// This is also where a sweep leaves a survivor.
+pub spec fn Marks.survivors_before(self, at: Int) -> Int { at - @holes_before(at) }
+
+// Whether a word's low bits are set for just the holes among `count` positions from `start` on.
+pub spec fn Marks.shows_holes(self, word: u64, start: Int, count: Int) -> Bool {
+  every k in 0..count { has_bit(word, k) == @is_hole(start + k) }
 }

@@ -7,6 +7,13 @@ pub proof fn counts_all_ones(word: u64) {
   prove (word >> 63).count_ones() == Int(has_bit(word, 63)) by bits
 }
 
+pub proof fn counts_a_byte(byte: u8, end: Int) {
+  require 0 <= end <= 8, byte < 1 << end
+  claim ones_below(byte, end) == byte.count_ones()
+
+  low_bits_count(byte, byte, end)
+}
+
 proof fn counts_high_ones(word: u64, bit: Int) {
   require 0 <= bit < 64
   claim ones_below(word, bit) + (word >> bit).count_ones() == word.count_ones()

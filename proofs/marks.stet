@@ -1,0 +1,45 @@
+part of marks
+
+pub proof fn counts_grow(marks: Marks, low: Int, high: Int) {
+  require 0 <= low <= high
+  claim marks.holes_before(low) <= marks.holes_before(high)
+  claim marks.survivors_before(low) <= marks.survivors_before(high)
+}
+
+// Each entry before `end` has a place that's below the count there.
+pub proof fn places_below(marks: Marks, end: Int) {
+  claim every at in 0..end {
+    if marks.is_hole(at) {
+      marks.holes_before(at) < marks.holes_before(end)
+    } else {
+      marks.survivors_before(at) < marks.survivors_before(end)
+    }
+  } by {
+    counts_grow(marks, at + 1, end)
+  }
+}
+
+pub proof fn counts_all_holes(marks: Marks, end: Int) {
+  require end >= marks.size()
+  claim marks.holes_before(end) == marks.holes
+
+  prove every at in 0..=marks.size() {
+    marks.holes_before(at) == marks.flags[..at].count(flag => flag != 0)
+  }
+
+  prove every at in marks.size()..=end { marks.holes_before(at) == marks.holes }
+}
+
+// Counting a word's bits counts its holes.
+pub proof fn counts_holes(marks: Marks, word: u64, start: Int, count: Int) {
+  require start >= 0, 0 <= count <= 64, marks.shows_holes(word, start, count)
+  claim every k in 0..=count {
+    marks.holes_before(start + k) == marks.holes_before(start) + ones_below(word, k)
+  }
+
+  claim if count == 64 {
+    marks.holes_before(start + 64) == marks.holes_before(start) + word.count_ones()
+  }
+
+  counts_all_ones(word)
+}
