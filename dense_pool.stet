@@ -6,7 +6,7 @@
 pub module
 
 import ./handles { HandleTable, Ticket }
-import ./lists as parallel { check_size, common_size }
+import ./lists as parallel { check_size, common_size, is_joined }
 import ./marks { Marks }
 import ./mask { Mask }
 import ./share
@@ -33,6 +33,17 @@ pub type Pool<L: Lists> { pub lists: L, pub max_holes: Share, marks: Marks, hand
 // Registers the lists, which all have to be the same size. They may be empty. `sweep_if_due`
 // lets holes build up until they're more than `max_holes` of all the entries.
 pub fn Pool.new(take lists: L, max_holes: Share) -> Pool<L> fails WrongSize {
+  claim every size: Size {
+    if lists.has_size(size) { succeeds }
+  }
+
+  claim if succeeds {
+    identical(result.lists, lists)
+      and lists.has_size(result.size())
+      and result.max_holes == max_holes
+      and result.hole_count() == 0
+  }
+
   marks = Marks(common_size(lists))
   Pool { lists, max_holes, marks, handles: HandleTable() }
 }
@@ -48,7 +59,23 @@ pub fn Pool.live_count(self) -> Size { @size() - @hole_count() }
 // Adds entries after the others, and returns the position of the first. It fails, and changes
 // nothing, if the new lists differ in size or one of the pool's was resized.
 pub fn Pool.append(edit self, take entries: L) -> ignorable Size fails WrongSize {
+  spec size = old @size()
+
   claim if fails { identical(self, old self) }
+  claim every count: Size {
+    if (old @lists).has_size(size) and entries.has_size(count) { succeeds }
+  }
+
+  claim if succeeds {
+    result == size
+      and (old @lists).has_size(size)
+      and @size() >= size
+      and entries.has_size(@size() - size)
+      and is_joined(old @lists, size, entries, @size() - size, @lists)
+  }
+
+  claim @hole_count() == old @hole_count() and @max_holes == old @max_holes
+  claim every at in 0..@size() { @is_marked(at) == (at < size and (old self).is_marked(at)) }
 
   first = @size()
   check_size(@lists, first)

@@ -1,8 +1,9 @@
 // Treats a caller's record of parallel lists as one thing. It goes through the record's fields, so
 // a list can't be left out of a sweep.
 import type_parts { Refused }
+import ./marks { Marks }
 import ./mask { Mask }
-import ./squeeze { Item }
+import ./squeeze { Item, is_copied, is_split }
 
 // A list has `size` items, where the others or the pool have `expected`. `list` is the name of its
 // field, such as "position.x", and is empty if the list isn't in a record.
@@ -18,14 +19,33 @@ WrongSize is Shown {
 pub trait Lists: Owned edits, builds {
   else "A pool holds a List, or a `data` record or tuple whose fields are all Lists or such records."
 
+  // For claims: whether every list has this size.
+  spec has_size(self, size: Int) -> Bool
+
+  // For claims: whether every list has the item at `at` that `other`'s has at `other_at`.
+  spec has_entry(self, at: Int, other: Self, other_at: Int) -> Bool
+
   // Returns the size of the first list, or none if there are no lists.
   internal first_size(self) -> Size?
+    claim result is not none or @has_size(0)
+    claim every size: Size {
+      if @has_size(size) and result is some(first) { first == size }
+    }
 
   // Returns the first list that doesn't have the expected size.
   internal find_wrong_size(self, expected: Size) -> WrongSize?
+    claim (result is none) == @has_size(expected)
+    claim if result is some(wrong) { wrong.expected == expected and wrong.size != expected }
 
   // Moves all of `more`'s items to the ends of these lists.
   internal take_from(edit self, edit more: Self)
+    claim every size: Size {
+      every count: Size {
+        if (old self).has_size(size) and (old more).has_size(count) {
+          is_joined(old self, size, old more, count, self)
+        }
+      }
+    }
 
   // Takes the marked entries out of every list that isn't empty, and returns them in lists of
   // their own.
@@ -43,6 +63,12 @@ pub trait Lists: Owned edits, builds {
 }
 
 List<T: Item> is Lists {
+  spec fn has_size(self, size: Int) -> Bool { @size == size }
+
+  spec fn has_entry(self, at: Int, other: List<T>, other_at: Int) -> Bool {
+    is_copied(other, other_at, self, at)
+  }
+
   fn first_size(self) -> Size? { @size }
 
   fn find_wrong_size(self, expected: Size) -> WrongSize? {
@@ -69,6 +95,22 @@ List<T: Item> is Lists {
 }
 
 every record of Lists is Lists {
+  spec fn has_size(self, size: Int) -> Bool {
+    for part in Self {
+      if not self[part].has_size(size) { return false }
+    }
+
+    true
+  }
+
+  spec fn has_entry(self, at: Int, other: Self, other_at: Int) -> Bool {
+    for part in Self {
+      if not self[part].has_entry(at, other[part], other_at) { return false }
+    }
+
+    true
+  }
+
   fn first_size(self) -> Size? {
     for part in Self {
       if self[part].first_size() is some(size) { return size }
@@ -136,11 +178,25 @@ fn refuse_rules<R: record of Lists>() -> Bool fails Refused {
 
 // Returns the size that all of the lists have.
 pub fn common_size<L: Lists>(lists: L) -> Size fails WrongSize {
+  claim if succeeds { lists.has_size(result) }
+  claim every size: Size {
+    if lists.has_size(size) { succeeds }
+  }
+
   size = lists.first_size() else return 0
   check_size(lists, size)
   size
 }
 
 pub fn check_size<L: Lists>(lists: L, expected: Size) fails WrongSize {
+  claim succeeds == lists.has_size(expected)
+
   if lists.find_wrong_size(expected) is some(wrong) { fail wrong }
+}
+
+// Whether `all` has the `size` entries of `first`, and then the `count` entries of `more`.
+pub spec fn is_joined<L: Lists>(first: L, size: Int, more: L, count: Int, all: L) -> Bool {
+  all.has_size(size + count)
+    and (every at in 0..size { all.has_entry(at, first, at) })
+    and every at in 0..count { all.has_entry(size + at, more, at) }
 }
