@@ -6,7 +6,7 @@
 pub module
 
 import ./handles { HandleTable, Ticket }
-import ./lists as parallel { check_size, common_size, is_joined }
+import ./lists as parallel { check_size, common_size, is_joined, is_swept }
 import ./marks { Marks }
 import ./mask { Mask }
 import ./share
@@ -164,10 +164,13 @@ pub fn Pool.sweep_if_due(edit self) -> L? fails WrongSize {
 // changes nothing, if a list was resized behind the pool's back.
 pub fn Pool.sweep(edit self) -> L fails WrongSize {
   claim if succeeds { @hole_count() == 0 } else { identical(self, old self) }
+  claim succeeds == (old @lists).has_size(old @size())
+  claim if succeeds { is_swept(old @lists, old @marks, @lists, result) }
 
   check_size(@lists, @size())
   mask = Mask(@marks)
   removed = squeeze_all(edit @lists, mask)
+  prove (old @lists).joins_splits(@marks, @lists, removed)
   @handles.follow_sweep(mask)
   @marks.follow_sweep()
   removed

@@ -25,6 +25,19 @@ pub trait Lists: Owned edits, builds {
   // For claims: whether every list has the item at `at` that `other`'s has at `other_at`.
   spec has_entry(self, at: Int, other: Self, other_at: Int) -> Bool
 
+  // For claims: the list that has this number, in a record whose other lists are empty.
+  spec only_list(self, number: Int) -> Self
+
+  // For claims: whether each list is split as the marks say, or else is empty in all three.
+  spec splits_into(self, marks: Marks, kept: Self, removed: Self) -> Bool
+
+  // A lemma, which has to be a member to hold for any lists: splitting each list sweeps them all.
+  spec joins_splits(self, marks: Marks, kept: Self, removed: Self) -> Bool
+    claim result
+    claim if @has_size(marks.size()) and splits_each(self, marks, kept, removed) {
+      is_swept(self, marks, kept, removed)
+    }
+
   // Returns the size of the first list, or none if there are no lists.
   internal first_size(self) -> Size?
     claim result is not none or @has_size(0)
@@ -50,6 +63,7 @@ pub trait Lists: Owned edits, builds {
   // Takes the marked entries out of every list that isn't empty, and returns them in lists of
   // their own.
   internal squeeze(edit self, mask: Mask) -> Self uses nothing
+    claim splits_each(old self, mask.marks, self, result)
 
   // Returns the sum of the items' costs, for the lists that aren't empty.
   internal entry_cost(self) -> Size
@@ -60,6 +74,8 @@ pub trait Lists: Owned edits, builds {
 
   // Swaps the list that has this number with `other`'s, or does nothing if there's no such list.
   internal swap_list(edit self, edit other: Self, number: Int)
+    claim has_taken(old self, old other, number, self)
+    claim has_taken(old other, old self, number, other)
 }
 
 List<T: Item> is Lists {
@@ -67,6 +83,25 @@ List<T: Item> is Lists {
 
   spec fn has_entry(self, at: Int, other: List<T>, other_at: Int) -> Bool {
     is_copied(other, other_at, self, at)
+  }
+
+  spec fn only_list(self, number: Int) -> List<T> {
+    if number == 0 { self } else { [] }
+  }
+
+  spec fn splits_into(self, marks: Marks, kept: List<T>, removed: List<T>) -> Bool {
+    if @is_empty() {
+      kept.is_empty() and removed.is_empty()
+    } else {
+      is_split(self, marks, kept, removed)
+    }
+  }
+
+  spec fn joins_splits(self, marks: Marks, kept: List<T>, removed: List<T>) -> Bool {
+    prove @only_list(0).splits_into(marks, kept.only_list(0), removed.only_list(0))
+      == @splits_into(marks, kept, removed)
+
+    true
   }
 
   fn first_size(self) -> Size? { @size }
@@ -106,6 +141,47 @@ every record of Lists is Lists {
   spec fn has_entry(self, at: Int, other: Self, other_at: Int) -> Bool {
     for part in Self {
       if not self[part].has_entry(at, other[part], other_at) { return false }
+    }
+
+    true
+  }
+
+  spec fn only_list(self, number: Int) -> Self {
+    var only = self, first = 0
+    for part<F> in Self {
+      only[part] = self[part].only_list(number - first)
+      first += F.list_count()
+    }
+
+    only
+  }
+
+  spec fn splits_into(self, marks: Marks, kept: Self, removed: Self) -> Bool {
+    for part in Self {
+      if not self[part].splits_into(marks, kept[part], removed[part]) { return false }
+    }
+
+    true
+  }
+
+  spec fn joins_splits(self, marks: Marks, kept: Self, removed: Self) -> Bool {
+    claim if @has_size(marks.size()) and splits_each(self, marks, kept, removed) {
+      is_swept(self, marks, kept, removed)
+    }
+
+    if not (@has_size(marks.size()) and splits_each(self, marks, kept, removed)) { return true }
+
+    var first = 0
+    for part<F> in Self {
+      prove every number in 0..F.list_count() {
+        splits_list(self[part], number, marks, kept[part], removed[part])
+      } by {
+        prove splits_list(self, first + number, marks, kept, removed)
+      }
+
+      prove self[part].joins_splits(marks, kept[part], removed[part])
+      prove is_swept(self[part], marks, kept[part], removed[part])
+      first += F.list_count()
     }
 
     true
@@ -199,4 +275,42 @@ pub spec fn is_joined<L: Lists>(first: L, size: Int, more: L, count: Int, all: L
   all.has_size(size + count)
     and (every at in 0..size { all.has_entry(at, first, at) })
     and every at in 0..count { all.has_entry(size + at, more, at) }
+}
+
+// Whether each entry went whole to `kept` or to `removed` as its mark says, next to the last one
+// that went there, and they have nothing else.
+pub spec fn is_swept<L: Lists>(lists: L, marks: Marks, kept: L, removed: L) -> Bool {
+  kept.has_size(marks.size() - marks.holes)
+    and removed.has_size(marks.holes)
+    and every at in 0..marks.size() {
+      if marks.is_hole(at) {
+        removed.has_entry(marks.holes_before(at), lists, at)
+      } else {
+        kept.has_entry(marks.survivors_before(at), lists, at)
+      }
+    }
+}
+
+pub spec fn splits_each<L: Lists>(lists: L, marks: Marks, kept: L, removed: L) -> Bool {
+  every number in 0..L.list_count() { splits_list(lists, number, marks, kept, removed) }
+}
+
+pub spec fn splits_list<L: Lists>(
+  lists: L,
+  number: Int,
+  marks: Marks,
+  kept: L,
+  removed: L,
+) -> Bool {
+  lists.only_list(number).splits_into(marks, kept.only_list(number), removed.only_list(number))
+}
+
+// Whether `after` has `giver`'s list of this number, and `before`'s other lists.
+pub spec fn has_taken<L: Lists>(before: L, giver: L, number: Int, after: L) -> Bool {
+  every each in 0..L.list_count() {
+    identical(
+      after.only_list(each),
+      if each == number { giver.only_list(each) } else { before.only_list(each) },
+    )
+  }
 }

@@ -1,5 +1,5 @@
 // Shares a large sweep among the cores, a list to each. One core can't read memory fast enough.
-import ./lists { Lists }
+import ./lists { Lists, is_swept, splits_each, splits_list }
 import ./mask { Mask, word_bits }
 
 // A sweep that costs less than this, or about 150 us, ends before other threads could be of help.
@@ -10,6 +10,8 @@ type Job<L: Lists> { number: Size, lists: L, removed: L }
 
 // Takes the marked entries out of every list, and returns them in lists of their own.
 pub fn squeeze_all<L: Lists>(edit lists: L, mask: Mask) -> L {
+  claim splits_each(old lists, mask.marks, lists, result)
+
   to_move = mask.size - mask.first_word_with_hole() * word_bits
   if L.list_count() > 1 and to_move > worth_threads / max(lists.entry_cost(), 1) {
     squeeze_on_threads(edit lists, mask)
@@ -19,20 +21,62 @@ pub fn squeeze_all<L: Lists>(edit lists: L, mask: Mask) -> L {
 }
 
 fn squeeze_on_threads<L: Lists>(edit lists: L, mask: Mask) -> L {
-  var jobs = List.filled_by(L.list_count(), number => {
+  claim splits_each(old lists, mask.marks, lists, result)
+
+  var jobs = List<Job<L>>()
+  for number in 0..L.list_count() {
+    invariant jobs.size == number
+      and every at, job in jobs { job.number == at and job.has_list_of(old lists) }
+    invariant every later in number..L.list_count() {
+      identical(lists.only_list(later), (old lists).only_list(later))
+    }
+
     var one = L.empty()
     one.swap_list(edit lists, number)
-    Job { number, lists: one, removed: L.empty() }
+    jobs.push(Job { number, lists: one, removed: L.empty() })
+  }
+
+  spec unsorted = jobs
+  jobs.sort_by(job => -job.lists.entry_cost())  // A long job that started late would end last.
+  spec sorted = jobs
+  prove every job in sorted { job.has_list_of(old lists) }
+  prove every number in 0..L.list_count() {
+    any job in sorted { job.number == number }
+  } by {
+    prove unsorted[number].number == number
+  }
+
+  jobs.parallel_each((done, edit job) => {
+    invariant jobs.size == sorted.size
+    invariant every at in 0..done {
+      jobs[at].number == sorted[at].number and jobs[at].has_split(old lists, mask)
+    }
+
+    invariant every at in done..jobs.size { identical(jobs[at], sorted[at]) }
+
+    job.removed = job.lists.squeeze(mask)
   })
 
-  jobs.sort_by(job => -job.lists.entry_cost())  // A long job that started late would end last.
-  jobs.parallel_each((_, edit job) => { job.removed = job.lists.squeeze(mask) })
-
   var removed = L.empty()
-  for edit job in jobs {
+  spec finished = jobs
+  for done, edit job in jobs {
+    invariant jobs.size == finished.size
+      and every at in done..jobs.size { identical(jobs[at], finished[at]) }
+    invariant every at in 0..done {
+      splits_list(old lists, sorted[at].number, mask.marks, lists, removed)
+    }
+
     lists.swap_list(edit job.lists, job.number)
     removed.swap_list(edit job.removed, job.number)
   }
 
   removed
+}
+
+spec fn Job.has_list_of(self, lists: L) -> Bool {
+  @number < L.list_count() and identical(@lists.only_list(@number), lists.only_list(@number))
+}
+
+spec fn Job.has_split(self, lists: L, mask: Mask) -> Bool {
+  splits_list(lists, @number, mask.marks, @lists, @removed)
 }
