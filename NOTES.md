@@ -17,7 +17,7 @@
 - Removed entries come back in the order that they had in the pool, not the order in which they were marked.
 - Marking an entry twice is harmless, and counts once. A mark can't be undone.
 - All handles to one entry are equal. A handle to an entry that's already marked reports it gone.
-- Handles are tracked in blocks of up to 64 neighboring entries, and a pool can have 2^32 - 1 blocks. `handle_at` then fails with `TooManyHandles`.
+- Handles are tracked in blocks of up to 64 neighboring entries, and a pool can have 2^32 - 1 blocks. `handle_at` then fails with `TooManyHandles`, and changes nothing.
 - The lists are registered when the pool is made, and no list can be added later.
 - A record of lists can't have a `where`, since a sweep changes its lists one at a time. A program that sweeps one doesn't build.
 - A sweep doesn't give the lists' spare memory back, since new entries usually need it.

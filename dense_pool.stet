@@ -116,9 +116,12 @@ pub fn Pool.mark_where(edit self, is_dead: fn(L, Int) -> Bool) -> ignorable Size
 }
 
 // Returns a handle to the entry at this position. An entry's handles are all equal, and they need
-// no releasing. It fails only if the table of handles is full, which takes billions of entries.
+// no releasing. It fails, and changes nothing, only if the table of handles is full, which takes
+// billions of entries.
 pub fn Pool.handle_at(edit self, position: Int) -> Handle<L> fails TooManyHandles {
   require 0 <= position < @size()
+  claim succeeds == (old @handles).has_room_for(position)
+  claim if fails { identical(self, old self) }
 
   Handle { ticket: @handles.ticket_for(position) }
 }

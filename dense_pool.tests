@@ -180,3 +180,32 @@ test "mark_where asks about each entry once, in order, and marks by those answer
   expect asked == List.filled_by(size, at => at) and count == size / 3
   expect asked.all(at => pool.is_marked(at) == (at % 3 == 2))
 }
+
+// The real limit takes billions of entries to reach.
+fn pool_of_two_blocks() -> Pool<List<Int>> {
+  Pool { ..Pool(List.filled_by(300, id => id), half), handles: HandleTable(max_slots: 2) }
+}
+
+test "a handle that the table has no room for is refused, and that changes nothing" {
+  var pool = pool_of_two_blocks()
+  first = pool.handle_at(each(0, 63, 64, 127))
+  before = copy pool
+  expect pool.handle_at(each(128, 299)) fails TooManyHandles {}
+  expect pool == before and pool.find(first) is not none
+  expect pool.find(pool.handle_at(127)) == 127
+}
+
+test "a full table has room again once a sweep empties a block" {
+  var pool = pool_of_two_blocks()
+  (first, last) = (pool.handle_at(0), pool.handle_at(127))
+  pool.mark_where((ids, at) => ids[at] < 63)
+  _ = pool.sweep()
+  expect pool.handle_at(65) fails TooManyHandles {}
+
+  pool.mark(0)
+  _ = pool.sweep()
+  expect pool.find(pool.handle_at(127)) == 127
+    and pool.find(last) == 63
+    and pool.find(first) is none
+  expect pool.handle_at(128) fails TooManyHandles {}
+}

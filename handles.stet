@@ -42,6 +42,9 @@ pub type HandleTable {
 
   // For each 64th position, where in `order` to find its block.
   directory: List<u32> = [],
+
+  // Only tests choose a lower limit.
+  max_slots: u32,
 }
   // A ticket whose entry was swept out never finds another, whoever gets its slot.
   claim every pub method {
@@ -56,15 +59,18 @@ TooManyHandles is Shown {
   fn text(self) -> Text { "the pool's handles already fill {max_blocks} blocks" }
 }
 
-pub fn HandleTable.new() -> HandleTable { HandleTable {} }
+pub fn HandleTable.new(max_slots: u32 = max_blocks) -> HandleTable { HandleTable { max_slots } }
 
 // Returns the ticket of the entry at this position, which is the same each time.
 pub inline fn HandleTable.ticket_for(edit self, position: Size) -> Ticket fails TooManyHandles {
-  claim if succeeds { @has_made_block_for(result) }
+  claim succeeds == (old self).has_room_for(position)
+  claim if succeeds { @has_made_block_for(result) } else { identical(self, old self) }
   tested claim if succeeds { @find(result) == position }
 
   if position >= @covered {
-    for _ in 0..=(position - @covered) / word_bits { @add_block() }
+    needed = (position - @covered) / word_bits + 1
+    if needed > @spare_slots() { fail TooManyHandles {} }
+    for _ in 0..needed { @add_block() }
   }
 
   var index = Int(@directory[position / word_bits])
@@ -77,7 +83,9 @@ pub inline fn HandleTable.ticket_for(edit self, position: Size) -> Ticket fails 
   Ticket { slot, stamp: block.generation * word_bits + u32(lane) }
 }
 
-fn HandleTable.add_block(edit self) fails TooManyHandles {
+fn HandleTable.spare_slots(self) -> Int { @vacant.size + @max_slots - @slots.size }
+
+fn HandleTable.add_block(edit self) {
   slot = @vacant.pop() else @add_slot()
   generation = @slots[slot].generation + 1
   @slots[slot] = Block { present: all_lanes, start: @covered, generation }
@@ -86,8 +94,7 @@ fn HandleTable.add_block(edit self) fails TooManyHandles {
   @covered += word_bits
 }
 
-fn HandleTable.add_slot(edit self) -> u32 fails TooManyHandles {
-  if @slots.size >= max_blocks { fail TooManyHandles {} }
+fn HandleTable.add_slot(edit self) -> u32 {
   @slots.push(Block { present: 0, start: 0, generation: 0 })
   u32(@slots.size - 1)
 }
@@ -160,6 +167,11 @@ spec fn only_lost_lanes(before: [Block], after: [Block]) -> Bool {
     after[slot].generation == before[slot].generation
       and (after[slot].present & ~before[slot].present) == 0
   }
+}
+
+// Whether the blocks that are in use, and full ones in all the spare slots, would reach a position.
+pub spec fn HandleTable.has_room_for(self, position: Int) -> Bool {
+  position < @covered + max(@spare_slots(), 0) * word_bits
 }
 
 pub spec fn HandleTable.has_made_block_for(self, ticket: Ticket) -> Bool {

@@ -90,3 +90,16 @@ test "tickets agree with a plain list of them" (deaths: Rounds, seed: u32) {
     }
   }
 }
+
+test "a retired slot counts toward the limit" {
+  var table = HandleTable(max_slots: 1)
+  _ = table.ticket_for(0)
+  table.slots[0].generation = last_generation
+  table.follow_sweep(all_holes(64))
+  expect table.ticket_for(0) fails TooManyHandles {}
+}
+
+test "a new table has the limit that its failure names" {
+  expect HandleTable().spare_slots() == 4_294_967_295
+  expect "{TooManyHandles {}}" == "the pool's handles already fill 4294967295 blocks"
+}
