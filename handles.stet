@@ -5,8 +5,10 @@
 // block's start, plus the number of earlier lanes that haven't been swept out.
 import masks { Lane64 }
 import cpu/simd512
-import ./bits { deposit, rank, select }
+import ./bits { counts_all_ones, deposit, ones_below, ones_grow, rank, select }
 import ./mask { Mask, word_bits }
+
+part proofs/handles
 
 const max_blocks = u32.max_value()
 const all_lanes = u64.max_value()
@@ -46,6 +48,12 @@ pub type HandleTable {
   // Only tests choose a lower limit.
   max_slots: u32,
 }
+  claim is_chain(@slots, @order, @covered)
+  claim every slot, block in @slots { block.present == 0 or is_listed(slot, @order) }
+  claim is_directory(@directory, @slots, @order, @covered)
+  claim @directory.size == @covered.ceil_div(word_bits)
+  claim are_vacant(@vacant, @slots)
+
   // A ticket whose entry was swept out never finds another, whoever gets its slot.
   claim every pub method {
     every ticket: Ticket {
@@ -65,33 +73,54 @@ pub fn HandleTable.new(max_slots: u32 = max_blocks) -> HandleTable { HandleTable
 pub inline fn HandleTable.ticket_for(edit self, position: Size) -> Ticket fails TooManyHandles {
   claim succeeds == (old self).has_room_for(position)
   claim if succeeds { @has_made_block_for(result) } else { identical(self, old self) }
-  tested claim if succeeds { @find(result) == position }
+  claim if succeeds { @find(result) == position }
+  claim @keeps_tickets_of(old self)
 
   if position >= @covered {
     needed = (position - @covered) / word_bits + 1
     if needed > @spare_slots() { fail TooManyHandles {} }
-    for _ in 0..needed { @add_block() }
+    for added in 0..needed {
+      invariant @covered == old @covered + added * word_bits and @keeps_tickets_of(old self)
+
+      @add_block()
+    }
   }
 
   var index = Int(@directory[position / word_bits])
-  while @slots[@order[index]].end() <= position { index += 1 }
+  while @slots[@order[index]].end() <= position {
+    invariant 0 <= index < @order.size and @slots[@order[index]].start <= position
+
+    index += 1
+  }
 
   slot = @order[index]
   block = @slots[slot]
   offset = position - block.start
   lane = if block.present == all_lanes { offset } else { select(block.present, offset) }
+  proof full_word_counts(offset)
   Ticket { slot, stamp: block.generation * word_bits + u32(lane) }
 }
 
 fn HandleTable.spare_slots(self) -> Int { @vacant.size + @max_slots - @slots.size }
 
 fn HandleTable.add_block(edit self) {
+  claim @covered == old @covered + word_bits and @keeps_tickets_of(old self)
+
   slot = @vacant.pop() else @add_slot()
+  spec before = self
   generation = @slots[slot].generation + 1
   @slots[slot] = Block { present: all_lanes, start: @covered, generation }
   @directory.push(u32(@order.size))  // A full block has exactly one 64th position.
   @order.push(slot)
   @covered += word_bits
+  proof block_is_added(
+    before.slots,
+    before.order,
+    before.directory,
+    before.covered,
+    slot,
+    @slots[slot],
+  )
 }
 
 fn HandleTable.add_slot(edit self) -> u32 {
@@ -117,12 +146,26 @@ pub fn HandleTable.follow_sweep(edit self, mask: Mask) {
   if mask.holes == 0 or first_word >= @directory.size { return }
 
   first = Size(@directory[first_word])
+  proof chain_is_sorted(@slots, @order, @covered)
   drop_lanes(edit @slots, @order[first..], mask)
   var kept = first, start = @slots[@order[first]].start
   @directory.push(0)  // The last block may start past the last 64th position.
+  proof relinking_starts(old self, @slots, first_word)
   for index in first..@order.size {
     invariant only_lost_lanes(old @slots, @slots)
+    invariant first <= kept <= index and @order.size == old @order.size
+    invariant every later in index..@order.size { @order[later] == (old @order)[later] }
+    invariant is_relinking(
+      @slots,
+      @order[..kept],
+      @directory,
+      @vacant,
+      start,
+      (old @order)[index..],
+    )
 
+    spec (slots, order, directory, vacant) = (@slots, @order[..kept], @directory, @vacant)
+    spec pending = (old @order)[index..]
     slot = @order[index]
     edit block = @slots[slot]
     block.start = start
@@ -131,9 +174,12 @@ pub fn HandleTable.follow_sweep(edit self, mask: Mask) {
       @directory[start.ceil_div(word_bits)] = u32(kept)
       @order[kept] = slot
       kept += 1
+      proof block_is_kept(slots, order, directory, vacant, start, pending, block)
+      prove @order[..kept] == order + [slot]
       start = block.end()
-    } else if block.generation < last_generation {
-      @vacant.push(slot)
+    } else {
+      proof block_is_freed(slots, order, directory, vacant, start, pending, block)
+      if block.generation < last_generation { @vacant.push(slot) }
     }
   }
 
@@ -145,19 +191,81 @@ pub fn HandleTable.follow_sweep(edit self, mask: Mask) {
 // Clears the lanes of the marked entries, for a row of blocks at a time.
 simd fn drop_lanes(edit slots: [Block], order: [u32], mask: Mask) {
   claim only_lost_lanes(old slots, slots)
+  claim every slot in 0..slots.size { slots[slot].start == (old slots)[slot].start }
+  claim every slot in 0..slots.size { is_listed(slot, order) or slots[slot] == (old slots)[slot] }
 
   simd512.enable()
   var holes = [u64(0); row_size], present = [u64(0); row_size], dropped = [u64(0); row_size]
-  for row in order.chunks(row_size) {
+  for row_number in 0..order.size.ceil_div(row_size) {
     invariant only_lost_lanes(old slots, slots)
+    invariant every slot in 0..slots.size {
+      is_listed(slot, order) or slots[slot] == (old slots)[slot]
+    }
 
+    row = order[row_number * row_size..].first_items(row_size)
     for k, slot in row {
       holes[k] = mask.word_from(slots[slot].start)
       present[k] = slots[slot].present
     }
 
     for k in 0..row.size { dropped[k] = deposit(holes[k], present[k]) }
-    for k, slot in row { slots[slot].present &= ~dropped[k] }
+    for k, slot in row {
+      invariant only_lost_lanes(old slots, slots)
+      invariant every each in 0..slots.size {
+        is_listed(each, order) or slots[each] == (old slots)[each]
+      }
+
+      slots[slot].present &= ~dropped[k]
+    }
+  }
+}
+
+// Whether these slots have blocks that aren't empty, and that cover `0..end` one after another.
+spec fn is_chain(slots: [Block], order: [u32], end: Int) -> Bool {
+  end == end_of_first(slots, order, order.size) and every index, slot in order {
+    slot < slots.size
+      and slots[slot].present != 0
+      and slots[slot].start == end_of_first(slots, order, index)
+  }
+}
+
+// Where the first `count` of these slots' blocks end.
+spec fn end_of_first(slots: [Block], order: [u32], count: Int) -> Int {
+  if order.get(count - 1) is some(slot) and slot < slots.size { slots[slot].end() } else { 0 }
+}
+
+// Whether each 64th position below `end` is in the block that the directory gives for it.
+spec fn is_directory(directory: [u32], slots: [Block], order: [u32], end: Int) -> Bool {
+  end.ceil_div(word_bits) <= directory.size and every word in 0..end.ceil_div(word_bits) {
+    order.get(directory[word]) is some(slot)
+      and slot < slots.size
+      and slots[slot].start <= word * word_bits < slots[slot].end()
+  }
+}
+
+// Whether these slots are all different, are empty and have a generation left.
+spec fn are_vacant(vacant: [u32], slots: [Block]) -> Bool {
+  are_distinct(vacant) and every slot in vacant {
+    slot < slots.size and slots[slot].present == 0 and slots[slot].generation < last_generation
+  }
+}
+
+spec fn are_distinct(slots: [u32]) -> Bool {
+  every j in 0..slots.size {
+    every i in 0..j { slots[i] != slots[j] }
+  }
+}
+
+spec fn is_listed(slot: Int, slots: [u32]) -> Bool {
+  any each in slots { each == slot }
+}
+
+// Whether each ticket that an earlier table could have given out finds just what it did there.
+pub spec fn HandleTable.keeps_tickets_of(self, earlier: HandleTable) -> Bool {
+  every ticket: Ticket {
+    if earlier.has_made_block_for(ticket) {
+      @has_made_block_for(ticket) and @find(ticket) == earlier.find(ticket)
+    }
   }
 }
 
