@@ -6,6 +6,7 @@
 import masks { Lane64 }
 import cpu/simd512
 import ./bits { counts_all_ones, deposit, ones_below, ones_grow, rank, select }
+import ./marks { Marks, counts_all_holes, counts_grow, places_below }
 import ./mask { Mask, word_bits }
 
 part proofs/handles
@@ -130,6 +131,8 @@ fn HandleTable.add_slot(edit self) -> u32 {
 
 // Returns the position of a ticket's entry, or none if that has been swept out.
 pub fn HandleTable.find(self, ticket: Ticket) -> Int? {
+  claim result == position_of(@slots, ticket)
+
   block = try @slots.get(ticket.slot)
   is_present = ((block.present >> ticket.lane()) & 1) == 1
   if block.generation == ticket.generation() and is_present {
@@ -142,7 +145,10 @@ pub fn HandleTable.find(self, ticket: Ticket) -> Int? {
 // Follows a sweep: drops the lanes of the marked entries, moves each block to its new start, and
 // frees the blocks that are left empty.
 pub fn HandleTable.follow_sweep(edit self, mask: Mask) {
+  claim every ticket: Ticket { @find(ticket) == mask.marks.moved((old self).find(ticket)) }
+
   first_word = mask.first_word_with_hole()
+  proof nothing_moves_early(self, mask.marks, first_word)
   if mask.holes == 0 or first_word >= @directory.size { return }
 
   first = Size(@directory[first_word])
@@ -150,9 +156,12 @@ pub fn HandleTable.follow_sweep(edit self, mask: Mask) {
   drop_lanes(edit @slots, @order[first..], mask)
   var kept = first, start = @slots[@order[first]].start
   @directory.push(0)  // The last block may start past the last 64th position.
+  spec dropped = @slots
   proof relinking_starts(old self, @slots, first_word)
+  proof following_starts(old self, dropped, mask.marks, first_word)
   for index in first..@order.size {
     invariant only_lost_lanes(old @slots, @slots)
+    invariant are_following(old self, dropped, @slots, mask.marks, index, start)
     invariant first <= kept <= index and @order.size == old @order.size
     invariant every later in index..@order.size { @order[later] == (old @order)[later] }
     invariant is_relinking(
@@ -166,6 +175,7 @@ pub fn HandleTable.follow_sweep(edit self, mask: Mask) {
 
     spec (slots, order, directory, vacant) = (@slots, @order[..kept], @directory, @vacant)
     spec pending = (old @order)[index..]
+    proof block_follows(old self, dropped, @slots, mask.marks, index, start)
     slot = @order[index]
     edit block = @slots[slot]
     block.start = start
@@ -183,6 +193,7 @@ pub fn HandleTable.follow_sweep(edit self, mask: Mask) {
     }
   }
 
+  proof tickets_follow(old self, dropped, @slots, mask.marks, start)
   @order.truncate(kept)
   @covered = start
   @directory.truncate(start.ceil_div(word_bits))
@@ -190,34 +201,82 @@ pub fn HandleTable.follow_sweep(edit self, mask: Mask) {
 
 // Clears the lanes of the marked entries, for a row of blocks at a time.
 simd fn drop_lanes(edit slots: [Block], order: [u32], mask: Mask) {
+  proved require are_distinct(order)
   claim only_lost_lanes(old slots, slots)
-  claim every slot in 0..slots.size { slots[slot].start == (old slots)[slot].start }
-  claim every slot in 0..slots.size { is_listed(slot, order) or slots[slot] == (old slots)[slot] }
+  claim have_dropped(old slots, slots, order, mask.marks)
 
   simd512.enable()
   var holes = [u64(0); row_size], present = [u64(0); row_size], dropped = [u64(0); row_size]
   for row_number in 0..order.size.ceil_div(row_size) {
     invariant only_lost_lanes(old slots, slots)
-    invariant every slot in 0..slots.size {
-      is_listed(slot, order) or slots[slot] == (old slots)[slot]
-    }
+    invariant have_dropped(
+      old slots,
+      slots,
+      order[..min(row_number * row_size, order.size)],
+      mask.marks,
+    )
 
-    row = order[row_number * row_size..].first_items(row_size)
+    first = row_number * row_size
+    row = order[first..].first_items(row_size)
     for k, slot in row {
+      invariant every i in 0..k {
+        row[i] < slots.size
+          and present[i] == (old slots)[row[i]].present
+          and mask.marks.shows_holes(holes[i], (old slots)[row[i]].start, word_bits)
+      }
+
+      prove not is_listed(slot, order[..first])
       holes[k] = mask.word_from(slots[slot].start)
       present[k] = slots[slot].present
     }
 
-    for k in 0..row.size { dropped[k] = deposit(holes[k], present[k]) }
+    for k in 0..row.size {
+      invariant every i in 0..k { are_hole_lanes(dropped[i], (old slots)[row[i]], mask.marks) }
+
+      dropped[k] = deposit(holes[k], present[k])
+    }
+
     for k, slot in row {
       invariant only_lost_lanes(old slots, slots)
-      invariant every each in 0..slots.size {
-        is_listed(each, order) or slots[each] == (old slots)[each]
-      }
+      invariant have_dropped(old slots, slots, order[..first + k], mask.marks)
 
+      proof block_drops(old slots, slots, order, first + k, dropped[k], mask.marks)
       slots[slot].present &= ~dropped[k]
     }
   }
+}
+
+spec fn position_of(slots: [Block], ticket: Ticket) -> Int? {
+  block = try slots.get(ticket.slot)
+  if block.generation == ticket.generation() and has_bit(block.present, ticket.lane()) {
+    block.position(ticket.lane())
+  } else {
+    none
+  }
+}
+
+spec fn Block.position(self, lane: Int) -> Int { @start + ones_below(@present, lane) }
+
+// Whether the listed slots have lost just the lanes of their marked entries, and that's all.
+spec fn have_dropped(before: [Block], after: [Block], order: [u32], marks: Marks) -> Bool {
+  after.size == before.size and every slot, block in before {
+    if is_listed(slot, order) {
+      has_lost_holes(block, after[slot], marks)
+    } else {
+      after[slot] == block
+    }
+  }
+}
+
+spec fn has_lost_holes(before: Block, after: Block, marks: Marks) -> Bool {
+  opaque
+
+  after.start == before.start
+    and after.generation == before.generation
+    and every lane in 0..word_bits {
+      has_bit(after.present, lane)
+        == (has_bit(before.present, lane) and not marks.is_hole(before.position(lane)))
+    }
 }
 
 // Whether these slots have blocks that aren't empty, and that cover `0..end` one after another.

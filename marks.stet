@@ -130,6 +130,11 @@ pub spec fn Marks.holes_before(self, at: Int) -> Int {
 // This is also where a sweep leaves a survivor.
 pub spec fn Marks.survivors_before(self, at: Int) -> Int { at - @holes_before(at) }
 
+// Where a sweep leaves the entry at a position, or none if it removes it or there's no position.
+pub spec fn Marks.moved(self, position: Int?) -> Int? {
+  if position is some(at) and not @is_hole(at) { @survivors_before(at) } else { none }
+}
+
 // Whether a word's low bits are set for just the holes among `count` positions from `start` on.
 pub spec fn Marks.shows_holes(self, word: u64, start: Int, count: Int) -> Bool {
   every k in 0..count { has_bit(word, k) == @is_hole(start + k) }

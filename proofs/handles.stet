@@ -201,3 +201,175 @@ proof fn block_is_freed(
 
   chain_is_untouched(slots, after, order, directory, end)
 }
+
+// The rest shows that a sweep moves each ticket with its entry.
+spec fn are_hole_lanes(lanes: u64, block: Block, marks: Marks) -> Bool {
+  every lane in 0..word_bits {
+    has_bit(lanes, lane) == (has_bit(block.present, lane) and marks.is_hole(block.position(lane)))
+  }
+}
+
+// Whether every block has lost its holes, and the first `done` in order have their new starts.
+// `start` is where the next one goes.
+spec fn are_following(
+  table: HandleTable,
+  dropped: [Block],
+  slots: [Block],
+  marks: Marks,
+  done: Int,
+  start: Int,
+) -> Bool {
+  opaque
+
+  slots.size == table.slots.size
+    and dropped.size == slots.size
+    and 0 <= done <= table.order.size
+    and start == marks.survivors_before(end_of_first(table.slots, table.order, done))
+    and (every slot, block in slots {
+      has_lost_holes(table.slots[slot], dropped[slot], marks)
+        and block.present == dropped[slot].present
+        and block.generation == dropped[slot].generation
+    })
+    and every index in 0..done {
+      slots[table.order[index]].start
+        == marks.survivors_before(table.slots[table.order[index]].start)
+    }
+}
+
+proof fn block_drops(
+  before: [Block],
+  slots: [Block],
+  order: [u32],
+  done: Int,
+  lanes: u64,
+  marks: Marks,
+) {
+  require 0 <= done < order.size, are_distinct(order), order[done] < slots.size
+  require have_dropped(before, slots, order[..done], marks),
+    are_hole_lanes(lanes, before[order[done]], marks)
+
+  spec block = slots[order[done]]
+  spec after = slots.with_item_at(order[done], Block { ..block, present: block.present & ~lanes })
+
+  claim have_dropped(before, after, order[..done + 1], marks)
+
+  prove not is_listed(order[done], order[..done])
+  prove every k in 0..64 {
+    has_bit(block.present & ~lanes, k) == (has_bit(block.present, k) and not has_bit(lanes, k))
+  } by bits
+
+  prove has_lost_holes(block, after[order[done]], marks)
+}
+
+// A block's lanes that are left count the survivors among its entries.
+proof fn lanes_count_survivors(before: Block, after: Block, marks: Marks, lane: Int) {
+  require has_lost_holes(before, after, marks), 0 <= lane <= word_bits
+  claim marks.survivors_before(before.position(lane))
+    == marks.survivors_before(before.start) + ones_below(after.present, lane)
+
+  if lane > 0 { lanes_count_survivors(before, after, marks, lane - 1) }
+}
+
+// A block that's empty, or is before the first hole, stays as it is.
+proof fn block_stays(block: Block, marks: Marks, end: Int) {
+  require block.present == 0 or (block.end() <= end and marks.holes_before(end) == 0)
+  claim has_lost_holes(block, block, marks)
+  claim block.present == 0 or marks.survivors_before(block.start) == block.start
+
+  zero_has_no_bits()
+  if block.present != 0 {
+    counts_grow(marks, block.start, end)
+    places_below(marks, end)
+    counts_all_ones(block.present)
+    prove every lane in 0..word_bits {
+      if has_bit(block.present, lane) { block.position(lane) < end }
+    } by {
+      ones_grow(block.present, lane + 1, word_bits)
+    }
+  }
+}
+
+proof fn nothing_moves_early(table: HandleTable, marks: Marks, word: Size) {
+  require marks.holes_before(word * word_bits) == 0
+  claim if marks.holes == 0 or word >= table.directory.size {
+    every ticket: Ticket {
+      position_of(table.slots, ticket) == marks.moved(position_of(table.slots, ticket))
+    }
+  }
+
+  if marks.holes == 0 or word >= table.directory.size {
+    end = if marks.holes == 0 { max(marks.size(), table.covered) } else { word * word_bits }
+    if marks.holes == 0 { counts_all_holes(marks, end) }
+    chain_is_sorted(table.slots, table.order, table.covered)
+    prove every ticket: Ticket {
+      position_of(table.slots, ticket) == marks.moved(position_of(table.slots, ticket))
+    } by {
+      if table.slots.get(ticket.slot) is some(block) {
+        block_stays(block, marks, end)
+        lanes_count_survivors(block, block, marks, ticket.lane())
+      }
+    }
+  }
+}
+
+proof fn following_starts(table: HandleTable, dropped: [Block], marks: Marks, word: Int) {
+  require 0 <= word < table.directory.size, marks.holes_before(word * word_bits) == 0
+
+  spec first = table.directory[word]
+
+  require first < table.order.size, have_dropped(table.slots, dropped, table.order[first..], marks)
+
+  claim are_following(table, dropped, dropped, marks, first, table.slots[table.order[first]].start)
+
+  start = table.slots[table.order[first]].start
+  counts_grow(marks, start, word * word_bits)
+  chain_is_sorted(table.slots, table.order, table.covered)
+  prove every slot, block in table.slots { has_lost_holes(block, dropped[slot], marks) } by {
+    if not is_listed(slot, table.order[first..]) { block_stays(block, marks, start) }
+  }
+
+  prove every index in 0..first {
+    dropped[table.order[index]].start
+      == marks.survivors_before(table.slots[table.order[index]].start)
+  } by {
+    block_stays(table.slots[table.order[index]], marks, start)
+  }
+}
+
+proof fn block_follows(
+  table: HandleTable,
+  dropped: [Block],
+  slots: [Block],
+  marks: Marks,
+  done: Int,
+  start: Size,
+) {
+  require are_following(table, dropped, slots, marks, done, start), done < table.order.size
+
+  spec slot = table.order[done]
+  spec block = Block { ..slots[slot], start }
+
+  claim are_following(table, dropped, slots.with_item_at(slot, block), marks, done + 1, block.end())
+
+  chain_is_sorted(table.slots, table.order, table.covered)
+  lanes_count_survivors(table.slots[slot], dropped[slot], marks, word_bits)
+  counts_all_ones(table.slots[slot].present)
+  counts_all_ones(block.present)
+}
+
+proof fn tickets_follow(
+  table: HandleTable,
+  dropped: [Block],
+  slots: [Block],
+  marks: Marks,
+  end: Int,
+) {
+  require are_following(table, dropped, slots, marks, table.order.size, end)
+  claim every ticket: Ticket {
+    position_of(slots, ticket) == marks.moved(position_of(table.slots, ticket))
+  } by {
+    if ticket.slot < slots.size {
+      lanes_count_survivors(table.slots[ticket.slot], dropped[ticket.slot], marks, ticket.lane())
+    }
+  }
+}
