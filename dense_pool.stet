@@ -7,7 +7,7 @@ pub module
 
 import ./handles { HandleTable, Ticket }
 import ./lists as parallel { check_size, common_size, is_joined, is_swept }
-import ./marks { Marks }
+import ./marks { Marks, survivors_fit }
 import ./mask { Mask }
 import ./share
 import ./threads { squeeze_all }
@@ -29,6 +29,15 @@ Handle is Equal
 // Read and change the items of `lists` in place, but leave adding, removing and reordering them to
 // the pool. A hole's items stay in the lists until it's swept.
 pub type Pool<L: Lists> { pub lists: L, pub max_holes: Share, marks: Marks, handles: HandleTable }
+  // A handle stays the pool's own, and once it's gone, it never finds anything again.
+  claim every pub method {
+    every ticket: Ticket {
+      if is_given(old @handles, old @marks, ticket) {
+        is_given(@handles, @marks, ticket)
+          and if is_gone(old @handles, old @marks, ticket) { is_gone(@handles, @marks, ticket) }
+      }
+    }
+  }
 
 // Registers the lists, which all have to be the same size. They may be empty. `sweep_if_due`
 // lets holes build up until they're more than `max_holes` of all the entries.
@@ -76,6 +85,7 @@ pub fn Pool.append(edit self, take entries: L) -> ignorable Size fails WrongSize
 
   claim @hole_count() == old @hole_count() and @max_holes == old @max_holes
   claim every at in 0..@size() { @is_marked(at) == (at < size and (old self).is_marked(at)) }
+  claim @keeps_handles_of(old self)
 
   first = @size()
   check_size(@lists, first)
@@ -122,6 +132,15 @@ pub fn Pool.handle_at(edit self, position: Int) -> Handle<L> fails TooManyHandle
   require 0 <= position < @size()
   claim succeeds == (old @handles).has_room_for(position)
   claim if fails { identical(self, old self) }
+  claim if succeeds {
+    @has_given(result) and @find(result) == if @is_marked(position) { none } else { some(position) }
+  }
+
+  claim every other: Handle<L> {
+    if succeeds and @find(other) == position { other == result }
+  }
+
+  claim identical(self, Pool { ..old self, handles: @handles }) and @keeps_handles_of(old self)
 
   Handle { ticket: @handles.ticket_for(position) }
 }
@@ -130,6 +149,7 @@ pub fn Pool.handle_at(edit self, position: Int) -> Handle<L> fails TooManyHandle
 // the moment that the entry is marked, and ever after.
 pub fn Pool.find(self, handle: Handle<L>) -> Size? {
   claim if result is some(position) { position < @size() and not @is_marked(position) }
+  claim if @has_given(handle) { (result is none) == is_gone(@handles, @marks, handle.ticket) }
 
   position = try @handles.find(handle.ticket)
 
@@ -154,8 +174,9 @@ pub fn Pool.sweep_if_due(edit self) -> L? fails WrongSize {
   spec is_due = old @hole_count() * old @max_holes.whole > old @size() * old @max_holes.parts
 
   claim if not is_due { succeeds and result is none and identical(self, old self) }
-  claim if is_due and (old @lists).find_wrong_size(old @size()) is none {
-    succeeds and result is not none and @hole_count() == 0
+  claim if is_due { succeeds == (old @lists).has_size(old @size()) }
+  claim if is_due and succeeds {
+    result is some(removed) and @is_swept_from(old self, removed)
   }
 
   claim if fails { identical(self, old self) }
@@ -166,14 +187,14 @@ pub fn Pool.sweep_if_due(edit self) -> L? fails WrongSize {
 // Closes every hole now, and returns the removed entries in the order that they had. It fails, and
 // changes nothing, if a list was resized behind the pool's back.
 pub fn Pool.sweep(edit self) -> L fails WrongSize {
-  claim if succeeds { @hole_count() == 0 } else { identical(self, old self) }
   claim succeeds == (old @lists).has_size(old @size())
-  claim if succeeds { is_swept(old @lists, old @marks, @lists, result) }
+  claim if succeeds { @is_swept_from(old self, result) } else { identical(self, old self) }
 
   check_size(@lists, @size())
   mask = Mask(@marks)
   removed = squeeze_all(edit @lists, mask)
   prove (old @lists).joins_splits(@marks, @lists, removed)
+  proof survivors_fit(@marks)
   @handles.follow_sweep(mask)
   @marks.follow_sweep()
   removed
@@ -181,4 +202,35 @@ pub fn Pool.sweep(edit self) -> L fails WrongSize {
 
 spec fn Pool.differs_only_in_marks(self, before: Pool<L>) -> Bool {
   @size() == before.size() and identical(self, Pool { ..before, marks: @marks })
+}
+
+// Whether this pool and `removed` are what a sweep makes of an earlier pool. Each entry goes whole
+// to one of them, in order, and each handle follows its entry unless that was marked.
+pub spec fn Pool.is_swept_from(self, before: Pool<L>, removed: L) -> Bool {
+  is_swept(before.lists, before.marks, @lists, removed)
+    and @size() == before.live_count()
+    and @hole_count() == 0
+    and @max_holes == before.max_holes
+    and every handle: Handle<L> { @find(handle) == before.marks.moved(before.find(handle)) }
+}
+
+// Whether a handle could have come from this pool. It's true of all that `handle_at` has returned.
+pub spec fn Pool.has_given(self, handle: Handle<L>) -> Bool {
+  is_given(@handles, @marks, handle.ticket)
+}
+
+// Whether each of an earlier pool's handles finds just what it did there.
+pub spec fn Pool.keeps_handles_of(self, before: Pool<L>) -> Bool {
+  every handle: Handle<L> {
+    if before.has_given(handle) { @has_given(handle) and @find(handle) == before.find(handle) }
+  }
+}
+
+// A block's spare lanes lead past the pool's end, and no handle has one until there's an entry.
+spec fn is_given(table: HandleTable, marks: Marks, ticket: Ticket) -> Bool {
+  table.has_made_block_for(ticket) and if table.find(ticket) is some(at) { 0 <= at < marks.size() }
+}
+
+spec fn is_gone(table: HandleTable, marks: Marks, ticket: Ticket) -> Bool {
+  if table.find(ticket) is some(at) { marks.is_hole(at) }
 }

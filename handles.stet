@@ -76,6 +76,9 @@ pub inline fn HandleTable.ticket_for(edit self, position: Size) -> Ticket fails 
   claim if succeeds { @has_made_block_for(result) } else { identical(self, old self) }
   claim if succeeds { @find(result) == position }
   claim @keeps_tickets_of(old self)
+  claim every ticket: Ticket {
+    if succeeds and @find(ticket) == position { ticket == result }
+  }
 
   if position >= @covered {
     needed = (position - @covered) / word_bits + 1
@@ -99,6 +102,7 @@ pub inline fn HandleTable.ticket_for(edit self, position: Size) -> Ticket fails 
   offset = position - block.start
   lane = if block.present == all_lanes { offset } else { select(block.present, offset) }
   proof full_word_counts(offset)
+  proof one_lane_has_it(self, index, lane)
   Ticket { slot, stamp: block.generation * word_bits + u32(lane) }
 }
 
@@ -146,6 +150,9 @@ pub fn HandleTable.find(self, ticket: Ticket) -> Int? {
 // frees the blocks that are left empty.
 pub fn HandleTable.follow_sweep(edit self, mask: Mask) {
   claim every ticket: Ticket { @find(ticket) == mask.marks.moved((old self).find(ticket)) }
+  claim every ticket: Ticket {
+    @has_made_block_for(ticket) == (old self).has_made_block_for(ticket)
+  }
 
   first_word = mask.first_word_with_hole()
   proof nothing_moves_early(self, mask.marks, first_word)

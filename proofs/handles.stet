@@ -373,3 +373,33 @@ proof fn tickets_follow(
     }
   }
 }
+
+proof fn one_lane_has_it(table: HandleTable, index: Int, lane: Lane64) {
+  require 0 <= index < table.order.size
+
+  spec block = table.slots[table.order[index]]
+
+  require has_bit(block.present, lane)
+
+  claim every ticket: Ticket {
+    if position_of(table.slots, ticket) == block.position(lane) {
+      ticket.slot == table.order[index] and ticket.lane() == lane
+    }
+  } by {
+    chain_is_sorted(table.slots, table.order, table.covered)
+    lane_is_inside(block, lane)
+    lane_is_inside(table.slots[ticket.slot], ticket.lane())
+    prove ticket.slot == table.order[index]
+  }
+}
+
+proof fn lane_is_inside(block: Block, lane: Lane64) {
+  require has_bit(block.present, lane)
+  claim block.present != 0 and block.position(lane) < block.end()
+  claim every later in lane + 1..word_bits { block.position(lane) < block.position(later) } by {
+    ones_grow(block.present, lane + 1, later)
+  }
+
+  ones_grow(block.present, lane + 1, word_bits)
+  counts_all_ones(block.present)
+}

@@ -43,3 +43,17 @@ pub proof fn counts_holes(marks: Marks, word: u64, start: Int, count: Int) {
 
   counts_all_ones(word)
 }
+
+// A sweep leaves a survivor inside the pool, and a position past the pool's end stays past it.
+pub proof fn survivors_fit(marks: Marks) {
+  claim every at: Int {
+    if at >= 0 and not marks.is_hole(at) {
+      0 <= marks.survivors_before(at)
+        and (marks.survivors_before(at) < marks.size() - marks.holes) == (at < marks.size())
+    }
+  } by {
+    counts_all_holes(marks, marks.size())
+    places_below(marks, marks.size())
+    if at >= marks.size() { counts_all_holes(marks, at) }
+  }
+}
