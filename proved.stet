@@ -1,0 +1,69 @@
+// The rules as a user would put them, across several calls. These use only the pool's public calls
+// and the lists' own items, so they also check the definitions that the other claims are stated in.
+import ./dense_pool { Pool, Share, TooManyHandles, WrongSize }
+
+// It has nested lists, and an item for each way of squeezing one.
+pub data Ships { name: List<Text>, position: (List<F32>, List<F64>), is_docked: List<Bool> }
+
+// A handle finds its own entry, with all of its values, after more are added, marked and swept. It
+// says "gone" just when that entry was marked.
+pub fn follows_its_entry(
+  take pool: Pool<Ships>,
+  held: Size,
+  take born: Ships,
+  dead: Size,
+) -> ProofOnly<Bool> fails TooManyHandles | WrongSize {
+  require held < pool.size(), dead < pool.size()
+  claim if succeeds { result }
+
+  spec before = pool
+  handle = pool.handle_at(held)
+  pool.append(born)
+  pool.mark(dead)
+  _ = pool.sweep_if_due()
+  proof_only(
+    match pool.find(handle) {
+      some(at) => not before.is_marked(held)
+        and dead != held
+        and is_same_ship(before.lists, held, pool.lists, at)
+      none => before.is_marked(held) or dead == held
+    }
+  )
+}
+
+// A marked entry's handle is gone for good, whichever entry gets its position or its slot.
+pub fn stays_gone(take pool: Pool<Ships>, held: Size, take born: Ships) -> Bool
+    fails TooManyHandles | WrongSize {
+  require held < pool.size()
+  claim if succeeds { result }
+
+  handle = pool.handle_at(held)
+  pool.mark_handle(handle)
+  _ = pool.sweep()
+  pool.append(born)
+  if pool.size() == 0 { return pool.find(handle) is none }
+  _ = pool.handle_at(pool.size() - 1)
+  pool.find(handle) is none and not pool.mark_handle(handle)
+}
+
+// A pool takes any lists of one size, and no others.
+pub fn refuses_only_uneven_lists(take ships: Ships) -> Bool {
+  claim result
+
+  size = ships.name.size
+  is_even =
+    ships.position.0.size == size and ships.position.1.size == size and ships.is_docked.size == size
+  pool = Pool(ships, Share.percent(10)) catch _ { return not is_even }
+  is_even and pool.size() == size
+}
+
+spec fn is_same_ship(a: Ships, at: Int, b: Ships, to: Int) -> Bool {
+  is_same(a.name, at, b.name, to)
+    and is_same(a.position.0, at, b.position.0, to)
+    and is_same(a.position.1, at, b.position.1, to)
+    and is_same(a.is_docked, at, b.is_docked, to)
+}
+
+spec fn is_same<T: Exact>(a: [T], at: Int, b: [T], to: Int) -> Bool {
+  0 <= at < a.size and 0 <= to < b.size and identical(a[at], b[to])
+}
