@@ -76,17 +76,28 @@ bench/main.stet marks and sweeps five lists (two F32s, a u16, a u8 and an Int), 
 ## What's proved, and what's tested
 
 **Proved**
-- `sweep_if_due` changes nothing unless the count of holes exceeds your share. If it does exceed it, and the check of the lists' sizes passes, it sweeps. The comparison is exact, and the count always equals the number of marks.
-- A sweep or an append that fails changes nothing.
-- A handle never finds a marked entry.
-- Once a sweep has dropped a handle from the table of handles, it never finds anything again, whoever gets its slot. That a sweep drops the right ones is only tested.
+- **A sweep.** Survivors keep their order and their values in every list. The marked entries, and no others, come back once each, in order and with their values. That covers the mask, the shuffles, the swaps, records of lists and the sharing among cores.
+- **Handles.** A new handle finds its own entry, and is the only one that does. Appends and other handles leave it alone, and a sweep moves it with its entry. It says "gone" from the moment that its entry is marked, never before, and ever after, whoever gets its slot.
+- **Marking.** `mark`, `mark_handle` and `mark_where` mark just the entries that you chose, count the new holes and change nothing else. The count of holes always equals the number of marks.
+- **`append`** puts the new entries after the others, unmarked, and leaves the others as they were.
+- **`sweep_if_due`** sweeps when the holes exceed your share, unless it refuses the lists' sizes, and otherwise changes nothing. The comparison is exact.
+- **Refusals.** `Pool(…)` refuses just those lists that differ in size. So do `append` and a sweep, which also refuse lists that aren't the pool's size. `handle_at` fails just when the table of handles has no room. A call that fails changes nothing.
+
+The claims are on the calls in dense_pool.stet, and proved.stet has some that span several calls. `stet prove --list-claims` lists them.
+
+**Where the proofs stop**
+- They're about calls that return. That a call doesn't panic or run forever is only tested.
+- The pool's calls are proved for any lists. What they rely on in a record or a type of item is proved type by type, here for those in proved.stet, tests/large.stet, the demo and the benchmarks. Those have every type that's shuffled. To have it proved for yours, write a claim on a function of your own that calls the pool.
+- Which entries `mark_where` marks is proved only if your test changes nothing and uses no port. One that draws random numbers isn't covered.
+- They can't stop you from reordering `lists` yourself, or from using a handle with another pool.
+- They assume std's claims, and that threads and vector instructions give a plain loop's results.
 
 **Only tested**
-- Survivors keep their order and their values, and a sweep returns exactly the marked entries.
-- A new handle finds its own entry, and follows it until that's marked.
-- `mark_where` marks the right entries, and the check of sizes refuses the right lists.
+- `WrongSize` names the right list, and gives its size.
+- `mark_where` asks about each entry once, in order, and marks by the answers even if the test changes something.
+- Empty blocks of handles are used again, and a record with a `where` doesn't build.
 
-The tests compare the pool with a plain list of rows on generated steps, and the shuffles with a plain loop on every mask of a row. test/large.sh takes a million entries of every item type through the real vector instructions and threads, with and without AVX-512.
+The tests also compare the pool with a plain list of rows on generated steps, and the shuffles with a plain loop on every mask of a row. They reach `TooManyHandles` with a table of one or two blocks. test/large.sh takes a million entries of every item type through the real vector instructions and threads, with and without AVX-512.
 
 **Checked at run time**
 - Passing a position outside the pool, or making a share over 100%, is a panic.
