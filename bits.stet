@@ -23,14 +23,13 @@ pub fn select(word: u64, n: Size) -> Lane64 {
   require n < word.count_ones()
   claim has_bit(word, result) and ones_below(word, result) == n
 
-  proof counts_all_ones(word)
   var bit: Lane64 = 0
   for round in reverse 0..6 {
     invariant bit % (1 << round) == 0
     invariant ones_below(word, bit) <= n < ones_below(word, bit + (1 << round))
 
     higher = bit | (1 << round)
-    prove higher == bit + (1 << round) by { cases round }
+    prove higher == bit + (1 << round)
     spec before = bit
     bit |= Int(rank(word, higher) <= n) << round
     prove bit == if ones_below(word, higher) <= n { higher } else { before }
@@ -51,6 +50,7 @@ pub inline fn deposit(bits: u64, places: u64) -> u64 {
   var movers = [u64(0); 6], packed = places, gaps = ~places <<% 1
   proof gaps_start(places)
   for round in 0..6 {
+    // Each round moves a place down by one binary digit of the number of gaps below it.
     invariant counts_gaps(gaps, places, round) and is_packed(packed, places, round)
     invariant every earlier in 0..round { are_movers(movers[earlier], places, earlier) }
 
@@ -65,6 +65,7 @@ pub inline fn deposit(bits: u64, places: u64) -> u64 {
   var spread = bits
   proof spreading_starts(bits, places)
   for round in reverse 0..6 {
+    // Each bit is where its place was after this many rounds of packing.
     invariant is_spread(spread, bits, places, round)
 
     proof spreading_round(bits, places, round, movers[round], spread)

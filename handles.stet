@@ -167,7 +167,6 @@ pub fn HandleTable.follow_sweep(edit self, mask: Mask) {
   proof relinking_starts(old self, @slots, first_word)
   proof following_starts(old self, dropped, mask.marks, first_word)
   for index in first..@order.size {
-    invariant only_lost_lanes(old @slots, @slots)
     invariant are_following(old self, dropped, @slots, mask.marks, index, start)
     invariant first <= kept <= index and @order.size == old @order.size
     invariant every later in index..@order.size { @order[later] == (old @order)[later] }
@@ -192,7 +191,6 @@ pub fn HandleTable.follow_sweep(edit self, mask: Mask) {
       @order[kept] = slot
       kept += 1
       proof block_is_kept(slots, order, directory, vacant, start, pending, block)
-      prove @order[..kept] == order + [slot]
       start = block.end()
     } else {
       proof block_is_freed(slots, order, directory, vacant, start, pending, block)
@@ -215,7 +213,6 @@ simd fn drop_lanes(edit slots: [Block], order: [u32], mask: Mask) {
   simd512.enable()
   var holes = [u64(0); row_size], present = [u64(0); row_size], dropped = [u64(0); row_size]
   for row_number in 0..order.size.ceil_div(row_size) {
-    invariant only_lost_lanes(old slots, slots)
     invariant have_dropped(
       old slots,
       slots,
@@ -232,7 +229,6 @@ simd fn drop_lanes(edit slots: [Block], order: [u32], mask: Mask) {
           and mask.marks.shows_holes(holes[i], (old slots)[row[i]].start, word_bits)
       }
 
-      prove not is_listed(slot, order[..first])
       holes[k] = mask.word_from(slots[slot].start)
       present[k] = slots[slot].present
     }
@@ -244,10 +240,8 @@ simd fn drop_lanes(edit slots: [Block], order: [u32], mask: Mask) {
     }
 
     for k, slot in row {
-      invariant only_lost_lanes(old slots, slots)
       invariant have_dropped(old slots, slots, order[..first + k], mask.marks)
 
-      proof block_drops(old slots, slots, order, first + k, dropped[k], mask.marks)
       slots[slot].present &= ~dropped[k]
     }
   }

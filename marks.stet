@@ -59,10 +59,6 @@ pub simd fn Marks.add_where(edit self, is_dead: fn(Int) -> Bool) -> Size {
   }
 
   for position in whole_rows * row_size..@size() {
-    invariant every at in 0..@size() {
-      @has(at) == ((old self).has(at) or (at < position and is_dead(at)))
-    }
-
     if is_dead(position) { _ = @add(position) }
   }
 
@@ -83,11 +79,6 @@ inline fn Marks.add_row(edit self, start: Size, found: [u8; row_size]) {
   spec var left = fresh
   for k in 0..row_size {
     invariant left == if k == row_size { 0 } else { fresh >> k }
-    invariant @flags.size == old @flags.size
-    invariant every at in start + k..@flags.size { @flags[at] == (old @flags)[at] }
-    invariant every at in 0..start + k {
-      (@flags[at] != 0) == ((old @flags)[at] != 0 or (at >= start and found[at - start] != 0))
-    }
 
     invariant @flags.count(flag => flag != 0) + left.count_ones() == @holes + fresh.count_ones()
 

@@ -45,13 +45,11 @@ pub simd fn Mask.new(marks: Marks) -> Mask {
   var words = List.filled(flags.size.ceil_div(word_bits), u64(0))
   for index in 0..whole_words {
     invariant are_words(words[..index], marks)
-    invariant every later in index..words.size { words[later] == 0 }
 
     words[index] = masks.bitmask_x64(bit => flags[index * word_bits + bit] != 0)
   }
 
   for bit, flag in flags[whole_words * word_bits..] {
-    invariant are_words(words[..whole_words], marks)
     invariant whole_words == words.size or every k in 0..word_bits {
       has_bit(words[whole_words], k) == (k < bit and marks.is_hole(whole_words * word_bits + k))
     }
@@ -59,7 +57,6 @@ pub simd fn Mask.new(marks: Marks) -> Mask {
     words[whole_words] |= u64(flag != 0) << bit
   }
 
-  prove are_words(words, marks)
   proof sums_words(words, marks, 0, words.size)
   proof counts_all_holes(marks, words.size * word_bits)
   holes = words.sum(word => word.count_ones())
@@ -74,16 +71,11 @@ simd fn hole_offsets(words: [u64], holes: Size, marks: ProofOnly<Marks>) -> List
 
   var offsets = List.filled(holes + batch, u8(0)), found: Size = 0
   for index, word in words {
-    invariant offsets.size == holes + batch
     invariant found == marks.holes_before(index * word_bits)
-    invariant has_offsets(offsets, marks, index * word_bits)
 
-    proof counts_holes(marks, word, index * word_bits, word_bits)
     if word == 0 { continue }
     for byte in 0..8 {
-      invariant offsets.size == holes + batch
       invariant found == marks.holes_before(index * word_bits + byte * 8)
-      invariant has_offsets(offsets, marks, index * word_bits + byte * 8)
 
       spec before = offsets
       dead = u8.wrap(word >> (byte * 8))
@@ -145,7 +137,6 @@ pub inline fn Mask.word_from(self, start: Size) -> u64 {
   (index, shift) = (start / word_bits, start % word_bits)
   low = @words.get(index) else 0
   high = @words.get(index + 1) else 0
-  proof joins_words(@marks, low, high, index * word_bits, shift)
   (low >> shift) | (high <<% 1 <<% (word_bits - 1 - shift))
 }
 
@@ -157,11 +148,8 @@ fn packing_table() -> [[u8; 8]; 256] {
 
   var shuffles = [[u8(0); 8]; 256]
   for mask in 0..256 {
-    invariant every earlier in 0..mask { packs(shuffles[earlier], u8(earlier), 8) }
-
     var packed = 0
     for lane in 0..8 {
-      invariant every earlier in 0..mask { packs(shuffles[earlier], u8(earlier), 8) }
       invariant packed == ones_below(u8(mask), lane) and packs(shuffles[mask], u8(mask), lane)
       invariant every k in 0..lane {
         if has_bit(u8(mask), k) { ones_below(u8(mask), k) < packed }

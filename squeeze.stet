@@ -164,7 +164,6 @@ inline fn by_words<T: Owned + Copy>(
   var kept: Size = first_word * word_bits
   proof starts_at(items, mask.marks, kept, mask.first_word_with_hole() * word_bits)
   for index in first_word..mask.words.size {
-    invariant items.size == mask.size
     invariant kept == mask.marks.survivors_before(min(index * word_bits, mask.size))
     invariant has_packed(old items, mask.marks, items, min(index * word_bits, mask.size))
     invariant has_saved(old items, mask.marks, removed, index.round_up(section_words) * word_bits)
@@ -220,11 +219,7 @@ inline fn by_words<T: Owned + Copy>(
 inline fn push_holes<T: Owned + Copy>(section: [T], offsets: [u8], count: Size, edit out: List<T>) {
   claim has_copied(section, offsets, count, old out, out)
 
-  for done, offset in offsets[..count] {
-    invariant has_copied(section, offsets, done, old out, out)
-
-    out.push(section[offset])
-  }
+  for offset in offsets[..count] { out.push(section[offset]) }
 }
 
 // The same for numbers. It's faster to copy whole batches, and then drop the extra items.
@@ -235,8 +230,6 @@ inline fn copy_holes<T: Plain>(section: [T], offsets: [u8], count: Size, edit ou
 
   end = out.size + count
   for first in 0..count by batch {
-    invariant has_copied(section, offsets, first, old out, out)
-
     from = offsets[first..first + batch]
     var row = [section[0]; batch]
     for k in 0..batch { row[k] = section[from[k]] }
@@ -273,7 +266,6 @@ pub proof fn split_is_two_filters<T: Exact>(items: [T], marks: Marks, kept: [T],
   claim identical(removed, those(items, marks, true, items.size))
 
   splits_up_to(items, marks, kept, removed, items.size)
-  counts_all_holes(marks, items.size)
 }
 
 // The items before `end` that are holes, or those that aren't, in order.

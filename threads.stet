@@ -36,32 +36,19 @@ fn squeeze_on_threads<L: Lists>(edit lists: L, mask: Mask) -> L {
     jobs.push(Job { number, lists: one, removed: L.empty() })
   }
 
-  spec unsorted = jobs
   jobs.sort_by(job => -job.lists.entry_cost())  // A long job that started late would end last.
   spec sorted = jobs
-  prove every job in sorted { job.has_list_of(old lists) }
-  prove every number in 0..L.list_count() {
-    any job in sorted { job.number == number }
-  } by {
-    prove unsorted[number].number == number
-  }
 
   jobs.parallel_each((done, edit job) => {
-    invariant jobs.size == sorted.size
     invariant every at in 0..done {
       jobs[at].number == sorted[at].number and jobs[at].has_split(old lists, mask)
     }
-
-    invariant every at in done..jobs.size { identical(jobs[at], sorted[at]) }
 
     job.removed = job.lists.squeeze(mask)
   })
 
   var removed = L.empty()
-  spec finished = jobs
   for done, edit job in jobs {
-    invariant jobs.size == finished.size
-      and every at in done..jobs.size { identical(jobs[at], finished[at]) }
     invariant every at in 0..done {
       splits_list(old lists, sorted[at].number, mask.marks, lists, removed)
     }

@@ -1,32 +1,12 @@
 part of bits
 
-pub proof fn counts_all_ones(word: u64) {
-  claim ones_below(word, 64) == word.count_ones()
-
-  counts_high_ones(word, 63)
-  prove (word >> 63).count_ones() == Int(has_bit(word, 63)) by bits
-}
+pub proof fn counts_all_ones(word: u64) { claim ones_below(word, 64) == word.count_ones() }
 
 pub proof fn counts_a_byte(byte: u8, end: Int) {
   require 0 <= end <= 8, byte < 1 << end
   claim ones_below(byte, end) == byte.count_ones()
 
   low_bits_count(byte, byte, end)
-}
-
-proof fn counts_high_ones(word: u64, bit: Int) {
-  require 0 <= bit < 64
-  claim ones_below(word, bit) + (word >> bit).count_ones() == word.count_ones()
-
-  if bit > 0 {
-    counts_high_ones(word, bit - 1)
-    lowest_bit_counts(word >> (bit - 1))
-    prove (word >> (bit - 1)) >> 1 == word >> bit by bits
-  }
-}
-
-proof fn lowest_bit_counts(word: u64) {
-  claim word.count_ones() == (word >> 1).count_ones() + Int(word & 1) by bits
 }
 
 // A word that has just the bits of another below `end` has as many as that has there.
@@ -108,7 +88,6 @@ proof fn spot_moves(places: u64, bit: Int, round: Round) {
   claim moves(places, here, round) == moves(places, bit, round)
 
   ones_grow(places, here, bit)
-  cases round
 }
 
 proof fn gaps_start(places: u64) {
@@ -116,7 +95,6 @@ proof fn gaps_start(places: u64) {
 
   gaps = ~places <<% 1
   prove every k in 0..64 { has_bit(gaps, k) == (k > 0 and not has_bit(places, k - 1)) } by bits
-  prove every k in 0..64 { ones_below(gaps, k + 1) == gaps_below(places, k) }
 }
 
 proof fn parity_halves(gaps: u64, is_odd: u64, bit: Int) {
@@ -146,7 +124,6 @@ proof fn packing_round(places: u64, round: Round, gaps: u64, is_odd: u64, packed
   } by {
     parity_halves(gaps, is_odd, k)
     prove ones_below(gaps, k + 1) == gaps_below(places, k) / (1 << round)
-    cases round
   }
 
   prove every k in 0..64 {
@@ -170,11 +147,7 @@ proof fn bit_is_packed(packed: u64, is_odd: u64, bit: Lane64, distance: Lane64) 
   } by bits
 }
 
-proof fn spreading_starts(bits: u64, places: u64) {
-  claim is_spread(bits, bits, places, 6)
-
-  prove every k in 0..64 { spot(places, k, 6) == ones_below(places, k) }
-}
+proof fn spreading_starts(bits: u64, places: u64) { claim is_spread(bits, bits, places, 6) }
 
 proof fn spreading_round(bits: u64, places: u64, round: Round, movers: u64, spread: u64) {
   require round < 6, are_movers(movers, places, round), is_spread(spread, bits, places, round + 1)
@@ -189,11 +162,5 @@ proof fn spreading_round(bits: u64, places: u64, round: Round, movers: u64, spre
     }
   } by {
     spot_moves(places, k, round)
-    bit_is_spread(spread, movers, spot(places, k, round), 1 << round)
   }
-}
-
-proof fn bit_is_spread(spread: u64, movers: u64, bit: Lane64, distance: Lane64) {
-  claim has_bit((spread & ~movers) | ((spread <<% distance) & movers), bit)
-    == has_bit(spread, if has_bit(movers, bit) { bit - distance } else { bit }) by bits
 }

@@ -27,9 +27,6 @@ proof fn full_word_counts(bit: Int) {
   claim if 0 <= bit < 64 {
     has_bit(all_lanes, bit) and ones_below(all_lanes, bit) == bit
   }
-
-  prove every k in 0..64 { has_bit(all_lanes, k) } by bits
-  prove every k in 0..=64 { ones_below(all_lanes, k) == k }
 }
 
 proof fn chain_is_sorted(slots: [Block], order: [u32], end: Int) {
@@ -66,10 +63,6 @@ proof fn chain_is_untouched(
   require is_chain(slots, order, end), is_directory(directory, slots, order, end)
   require every slot in order { slot < changed.size and changed[slot] == slots[slot] }
   claim is_chain(changed, order, end) and is_directory(directory, changed, order, end)
-
-  prove every count in 0..=order.size {
-    end_of_first(changed, order, count) == end_of_first(slots, order, count)
-  }
 }
 
 proof fn chain_grows(
@@ -90,10 +83,6 @@ proof fn chain_grows(
 
   claim is_chain(slots, order + [slot], slots[slot].end())
   claim is_directory(written, slots, order + [slot], slots[slot].end())
-
-  prove every count in 0..=order.size {
-    end_of_first(slots, order + [slot], count) == end_of_first(slots, order, count)
-  }
 }
 
 proof fn block_is_added(
@@ -114,9 +103,6 @@ proof fn block_is_added(
 
   claim is_chain(after, order + [slot], block.end())
   claim is_directory(directory + [u32(order.size)], after, order + [slot], block.end())
-
-  chain_is_untouched(slots, after, order, directory, end)
-  chain_grows(after, order, directory, directory + [u32(order.size)], end, slot)
 }
 
 proof fn relinking_starts(table: HandleTable, slots: [Block], word: Int) {
@@ -142,18 +128,9 @@ proof fn relinking_starts(table: HandleTable, slots: [Block], word: Int) {
   (order, pending) = (table.order[..first], table.order[first..])
   end = table.slots[table.order[first]].start
   chain_is_sorted(table.slots, table.order, table.covered)
-  prove every count in 0..=first {
-    end_of_first(table.slots, order, count) == end_of_first(table.slots, table.order, count)
-  }
 
-  prove is_chain(table.slots, order, end)
-  prove every w in 0..end.ceil_div(word_bits) { table.directory[w] < first }
-  prove is_directory(table.directory + [0], table.slots, order, end)
   chain_is_untouched(table.slots, slots, order, table.directory + [0], end)
   prove are_vacant(table.vacant, slots)
-  prove every slot, block in slots {
-    block.present == 0 or is_listed(slot, order) or is_listed(slot, pending)
-  }
 }
 
 proof fn block_is_kept(
@@ -176,7 +153,6 @@ proof fn block_is_kept(
 
   claim is_relinking(after, order + [pending[0]], written, vacant, block.end(), pending[1..])
 
-  chain_is_untouched(slots, after, order, directory, end)
   chain_grows(after, order, directory, written, end, pending[0])
 }
 
@@ -198,8 +174,6 @@ proof fn block_is_freed(
   spec freed = if block.generation < last_generation { vacant + [pending[0]] } else { vacant }
 
   claim is_relinking(after, order, directory, freed, end, pending[1..])
-
-  chain_is_untouched(slots, after, order, directory, end)
 }
 
 // The rest shows that a sweep moves each ticket with its entry.
@@ -236,31 +210,6 @@ spec fn are_following(
     }
 }
 
-proof fn block_drops(
-  before: [Block],
-  slots: [Block],
-  order: [u32],
-  done: Int,
-  lanes: u64,
-  marks: Marks,
-) {
-  require 0 <= done < order.size, are_distinct(order), order[done] < slots.size
-  require have_dropped(before, slots, order[..done], marks),
-    are_hole_lanes(lanes, before[order[done]], marks)
-
-  spec block = slots[order[done]]
-  spec after = slots.with_item_at(order[done], Block { ..block, present: block.present & ~lanes })
-
-  claim have_dropped(before, after, order[..done + 1], marks)
-
-  prove not is_listed(order[done], order[..done])
-  prove every k in 0..64 {
-    has_bit(block.present & ~lanes, k) == (has_bit(block.present, k) and not has_bit(lanes, k))
-  } by bits
-
-  prove has_lost_holes(block, after[order[done]], marks)
-}
-
 // A block's lanes that are left count the survivors among its entries.
 proof fn lanes_count_survivors(before: Block, after: Block, marks: Marks, lane: Int) {
   require has_lost_holes(before, after, marks), 0 <= lane <= word_bits
@@ -276,16 +225,10 @@ proof fn block_stays(block: Block, marks: Marks, end: Int) {
   claim has_lost_holes(block, block, marks)
   claim block.present == 0 or marks.survivors_before(block.start) == block.start
 
-  zero_has_no_bits()
   if block.present != 0 {
     counts_grow(marks, block.start, end)
     places_below(marks, end)
     counts_all_ones(block.present)
-    prove every lane in 0..word_bits {
-      if has_bit(block.present, lane) { block.position(lane) < end }
-    } by {
-      ones_grow(block.present, lane + 1, word_bits)
-    }
   }
 }
 
@@ -351,7 +294,6 @@ proof fn block_follows(
 
   claim are_following(table, dropped, slots.with_item_at(slot, block), marks, done + 1, block.end())
 
-  chain_is_sorted(table.slots, table.order, table.covered)
   lanes_count_survivors(table.slots[slot], dropped[slot], marks, word_bits)
   counts_all_ones(table.slots[slot].present)
   counts_all_ones(block.present)
@@ -389,7 +331,6 @@ proof fn one_lane_has_it(table: HandleTable, index: Int, lane: Lane64) {
     chain_is_sorted(table.slots, table.order, table.covered)
     lane_is_inside(block, lane)
     lane_is_inside(table.slots[ticket.slot], ticket.lane())
-    prove ticket.slot == table.order[index]
   }
 }
 

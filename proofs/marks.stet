@@ -14,20 +14,12 @@ pub proof fn places_below(marks: Marks, end: Int) {
     } else {
       marks.survivors_before(at) < marks.survivors_before(end)
     }
-  } by {
-    counts_grow(marks, at + 1, end)
   }
 }
 
 pub proof fn counts_all_holes(marks: Marks, end: Int) {
   require end >= marks.size()
   claim marks.holes_before(end) == marks.holes
-
-  prove every at in 0..=marks.size() {
-    marks.holes_before(at) == marks.flags[..at].count(flag => flag != 0)
-  }
-
-  prove every at in marks.size()..=end { marks.holes_before(at) == marks.holes }
 }
 
 // Counting a word's bits counts its holes.
@@ -40,8 +32,6 @@ pub proof fn counts_holes(marks: Marks, word: u64, start: Int, count: Int) {
   claim if count == 64 {
     marks.holes_before(start + 64) == marks.holes_before(start) + word.count_ones()
   }
-
-  counts_all_ones(word)
 }
 
 // A sweep leaves a survivor inside the pool, and a position past the pool's end stays past it.
@@ -51,9 +41,5 @@ pub proof fn survivors_fit(marks: Marks) {
       0 <= marks.survivors_before(at)
         and (marks.survivors_before(at) < marks.size() - marks.holes) == (at < marks.size())
     }
-  } by {
-    counts_all_holes(marks, marks.size())
-    places_below(marks, marks.size())
-    if at >= marks.size() { counts_all_holes(marks, at) }
   }
 }

@@ -13,19 +13,6 @@ pub proof fn sums_words(words: [u64], marks: Marks, first: Int, end: Int) {
   }
 }
 
-proof fn joins_words(marks: Marks, low: u64, high: u64, start: Int, shift: masks.Lane64) {
-  require marks.shows_holes(low, start, 64), marks.shows_holes(high, start + 64, 64)
-
-  spec word = (low >> shift) | (high <<% 1 <<% (word_bits - 1 - shift))
-
-  claim marks.shows_holes(word, start + shift, 64)
-
-  prove every k in 0..64 {
-    has_bit(word, k)
-      == if k + shift < 64 { has_bit(low, k + shift) } else { has_bit(high, k + shift - 64) }
-  } by bits
-}
-
 proof fn byte_adds_offsets(
   before: [u8],
   after: [u8],
@@ -50,7 +37,6 @@ proof fn byte_adds_offsets(
 
   prove every k in 0..8 { has_bit(dead, k) == has_bit(word, byte * 8 + k) } by bits
   counts_holes(marks, dead, first, 8)
-  counts_a_byte(dead, 8)
   packing_packs(dead)
   places_below(marks, first)
   prove every k in 0..8 {

@@ -56,8 +56,6 @@ spec fn has_copied<T: Exact>(
 proof fn ones_are_below(word: u64, end: Int) {
   claim every k in 0..end {
     if has_bit(word, k) { ones_below(word, k) < ones_below(word, end) }
-  } by {
-    ones_grow(word, k + 1, end)
   }
 }
 
@@ -98,9 +96,6 @@ proof fn row_moves<T: Exact>(
   } by {
     lane = ones_below(live, k - done)
     prove has_bit(live, k - done) and ones_below(survivors, k) == ones_below(survivors, done) + lane
-    prove packing[live][lane] == k - done
-    prove packing[live][lane] & u8(lanes - 1) == k - done
-    prove identical(after[kept + lane], earlier[start + k])
   }
 }
 
@@ -113,10 +108,6 @@ proof fn row_counts(survivors: u64, done: Int, lanes: Int, live: u8) {
   }
 
   claim ones_below(live, lanes) == live.count_ones()
-
-  prove every k in 0..8 {
-    k >= lanes or has_bit(live, k) == has_bit(survivors, done + k)
-  } by bits
 
   counts_a_byte(live, lanes)
 }
@@ -136,8 +127,6 @@ proof fn passes_holes<T: Exact>(
   require every k in done..next { not has_bit(survivors, k) }
   claim has_moved(before, after, start, to, survivors, next)
   claim ones_below(survivors, next) == ones_below(survivors, done)
-
-  prove every k in done..=next { ones_below(survivors, k) == ones_below(survivors, done) }
 }
 
 proof fn swap_moves<T: Exact>(
@@ -160,8 +149,6 @@ proof fn swap_moves<T: Exact>(
   }
 
   claim has_moved(before, after, start, to, survivors, done + 1)
-
-  ones_are_below(survivors, done)
 }
 
 proof fn starts_at<T: Exact>(items: [T], marks: Marks, start: Int, first_hole: Int) {
@@ -169,25 +156,13 @@ proof fn starts_at<T: Exact>(items: [T], marks: Marks, start: Int, first_hole: I
   require 0 <= start <= first_hole, marks.holes_before(first_hole) == 0
   claim start < items.size and marks.holes_before(start) == 0
   claim has_packed(items, marks, items, start) and has_saved(items, marks, [], start)
-
-  if first_hole >= items.size { counts_all_holes(marks, first_hole) }
-  places_below(marks, first_hole)
-  prove every at in 0..=start { marks.holes_before(at) == 0 } by {
-    counts_grow(marks, at, first_hole)
-  }
 }
 
 proof fn no_holes_no_change<T: Exact>(items: [T], marks: Marks) {
   require items.size == marks.size()
   claim if marks.holes == 0 { is_split(items, marks, items, []) }
 
-  if marks.holes == 0 {
-    counts_all_holes(marks, items.size)
-    places_below(marks, items.size)
-    prove every at in 0..items.size { marks.holes_before(at) == 0 } by {
-      counts_grow(marks, at, items.size)
-    }
-  }
+  if marks.holes == 0 { counts_all_holes(marks, items.size) }
 }
 
 proof fn section_is_saved<T: Exact>(
@@ -226,11 +201,6 @@ proof fn section_is_saved<T: Exact>(
   places_below(marks, start + section_size)
   prove every at in start..start + section_size {
     if marks.is_hole(at) { is_copied(original, at, after, marks.holes_before(at)) }
-  } by {
-    counts_grow(marks, start, at)
-    k = marks.holes_before(at) - before.size
-    prove mask.offsets[before.size..][k] == at - start
-    prove is_copied(items, at, after, before.size + k)
   }
 }
 
@@ -261,7 +231,6 @@ proof fn word_is_packed<T: Exact>(original: [T], mask: Mask, before: [T], after:
   prove every at in start..end {
     if not marks.is_hole(at) { is_copied(original, at, after, marks.survivors_before(at)) }
   } by {
-    prove has_bit(~word, at - start)
     prove ones_below(~word, at - start)
       == marks.survivors_before(at) - marks.survivors_before(start)
     prove is_copied(original, at, before, at)
@@ -279,8 +248,6 @@ proof fn ends_split<T: Exact>(original: [T], marks: Marks, items: [T], removed: 
   claim is_split(original, marks, items[..marks.survivors_before(items.size)], removed)
 
   counts_all_holes(marks, items.size)
-  counts_all_holes(marks, end)
-  places_below(marks, items.size)
 }
 
 proof fn splits_up_to<T: Exact>(items: [T], marks: Marks, kept: [T], removed: [T], end: Int) {
