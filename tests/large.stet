@@ -1,6 +1,6 @@
-// Sweeps a million entries of every kind of item, for test/large.sh. The other tests run vector
-// code a lane at a time, so this is the one that tries the processor's real shuffles, and real
-// threads.
+// Sweeps up to a million entries of every kind of item, for test/large.sh. The other tests run
+// vector code a lane at a time, so this is the one that tries the processor's real shuffles, and
+// real threads.
 import dense_pool { Handle, Pool, Share }
 import random
 
@@ -35,9 +35,9 @@ fn insist(is_true: Bool, rule: Str) {
   if not is_true { panic("broken: {rule}") }
 }
 
-fn main() {
-  size = 1_000_003
-  var rng = random.new(1), pool = Pool(entries([]), Share.percent(0))
+// Each round fills the pool up to this size, and then sweeps some of it.
+fn run_rounds(size: Size, edit rng: random.Rng) {
+  var pool = Pool(entries([]), Share.percent(0))
   var ids = List<Int>(), next_id = 0, held = List<(Handle<Everything>, Int)>()
   for dead_percent in [1, 50, 99, 10, 100, 0] {
     born = List.filled_by(size - ids.size, n => next_id + n)
@@ -56,4 +56,12 @@ fn main() {
     for position, id in ids { position_of[id] = position }
     insist(held.all(((handle, id)) => pool.find(handle) == position_of[id]), "handles follow")
   }
+}
+
+fn main() {
+  var rng = random.new(1)
+  run_rounds(1_000_003, edit rng)
+
+  // A list can end anywhere in a row, a word or a section.
+  for size in 0..=520 { run_rounds(size, edit rng) }
 }
