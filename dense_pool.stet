@@ -29,6 +29,8 @@ Handle is Equal
 // Read and change the items of `lists` in place, but leave adding, removing and reordering them to
 // the pool. A hole's items stay in the lists until it's swept.
 pub type Pool<L: Lists> { pub lists: L, pub max_holes: Share, marks: Marks, handles: HandleTable }
+  claim every pub method { @handles.max_slots == old @handles.max_slots }
+
   // A handle stays the pool's own, and once it's gone, it never finds anything again.
   claim every pub method {
     every ticket: Ticket {
@@ -51,6 +53,10 @@ pub fn Pool.new(take lists: L, max_holes: Share) -> Pool<L> fails WrongSize {
       and lists.has_size(result.size())
       and result.max_holes == max_holes
       and result.hole_count() == 0
+  }
+
+  claim if succeeds {
+    result.handles.max_slots == (1 << 32) - 1 and result.handles.worn_slots() == 0
   }
 
   marks = Marks(common_size(lists))
@@ -131,6 +137,10 @@ pub fn Pool.mark_where(edit self, is_dead: fn(L, Int) -> Bool) -> ignorable Size
 pub fn Pool.handle_at(edit self, position: Int) -> Handle<L> fails TooManyHandles {
   require 0 <= position < @size()
   claim succeeds == (old @handles).has_room_for(position)
+
+  // However the pool has been used, it doesn't run out of handles early.
+  claim if position < @handles.max_slots - (old @handles).worn_slots() { succeeds }
+
   claim if fails { identical(self, old self) }
   claim if succeeds {
     @has_given(result) and @find(result) == if @is_marked(position) { none } else { some(position) }

@@ -47,13 +47,17 @@ pub type HandleTable {
   directory: List<u32> = [],
 
   // Only tests choose a lower limit.
-  max_slots: u32,
+  pub readonly max_slots: u32,
 }
   claim is_chain(@slots, @order, @covered)
   claim every slot, block in @slots { block.present == 0 or is_listed(slot, @order) }
   claim is_directory(@directory, @slots, @order, @covered)
   claim @directory.size == @covered.ceil_div(word_bits)
   claim are_vacant(@vacant, @slots)
+  claim @order.size + @vacant.size <= @slots.size <= @max_slots
+
+  // No slot is lost before it's worn out.
+  claim none_is_lost(@slots, @order, @vacant)
 
   // A ticket whose entry was swept out never finds another, whoever gets its slot.
   claim every pub method {
@@ -73,6 +77,7 @@ pub fn HandleTable.new(max_slots: u32 = max_blocks) -> HandleTable { HandleTable
 // Returns the ticket of the entry at this position, which is the same each time.
 pub inline fn HandleTable.ticket_for(edit self, position: Size) -> Ticket fails TooManyHandles {
   claim succeeds == (old self).has_room_for(position)
+  claim if position + (old self).worn_slots() < @max_slots { succeeds }
   claim if succeeds { @has_made_block_for(result) } else { identical(self, old self) }
   claim if succeeds { @find(result) == position }
   claim @keeps_tickets_of(old self)
@@ -80,11 +85,13 @@ pub inline fn HandleTable.ticket_for(edit self, position: Size) -> Ticket fails 
     if succeeds and @find(ticket) == position { ticket == result }
   }
 
+  proof slots_are_accounted_for(self)
   if position >= @covered {
     needed = (position - @covered) / word_bits + 1
     if needed > @spare_slots() { fail TooManyHandles {} }
     for added in 0..needed {
       invariant @covered == old @covered + added * word_bits and @keeps_tickets_of(old self)
+      invariant @spare_slots() >= needed - added
 
       @add_block()
     }
@@ -109,28 +116,25 @@ pub inline fn HandleTable.ticket_for(edit self, position: Size) -> Ticket fails 
 fn HandleTable.spare_slots(self) -> Int { @vacant.size + @max_slots - @slots.size }
 
 fn HandleTable.add_block(edit self) {
+  proved require @spare_slots() > 0
   claim @covered == old @covered + word_bits and @keeps_tickets_of(old self)
+  claim @spare_slots() == old @spare_slots() - 1
 
-  slot = @vacant.pop() else @add_slot()
-  spec before = self
+  slot = @vacant.pop() else add_slot(edit @slots)
+  spec (slots, order, directory, covered) = (@slots, @order, @directory, @covered)
   generation = @slots[slot].generation + 1
   @slots[slot] = Block { present: all_lanes, start: @covered, generation }
   @directory.push(u32(@order.size))  // A full block has exactly one 64th position.
   @order.push(slot)
   @covered += word_bits
-  proof block_is_added(
-    before.slots,
-    before.order,
-    before.directory,
-    before.covered,
-    slot,
-    @slots[slot],
-  )
+  proof block_is_added(slots, order, directory, covered, slot, @slots[slot])
 }
 
-fn HandleTable.add_slot(edit self) -> u32 {
-  @slots.push(Block { present: 0, start: 0, generation: 0 })
-  u32(@slots.size - 1)
+fn add_slot(edit slots: List<Block>) -> u32 {
+  proved require slots.size < max_blocks
+
+  slots.push(Block { present: 0, start: 0, generation: 0 })
+  u32(slots.size - 1)
 }
 
 // Returns the position of a ticket's entry, or none if that has been swept out.
@@ -169,6 +173,7 @@ pub fn HandleTable.follow_sweep(edit self, mask: Mask) {
   for index in first..@order.size {
     invariant are_following(old self, dropped, @slots, mask.marks, index, start)
     invariant first <= kept <= index and @order.size == old @order.size
+    invariant kept + @vacant.size <= index + old @vacant.size
     invariant every later in index..@order.size { @order[later] == (old @order)[later] }
     invariant is_relinking(
       @slots,
@@ -308,6 +313,18 @@ spec fn are_vacant(vacant: [u32], slots: [Block]) -> Bool {
   are_distinct(vacant) and every slot in vacant {
     slot < slots.size and slots[slot].present == 0 and slots[slot].generation < last_generation
   }
+}
+
+// Whether each slot is in use, is vacant or has reached its last generation.
+spec fn none_is_lost(slots: [Block], in_use: [u32], vacant: [u32]) -> Bool {
+  every slot, block in slots {
+    is_listed(slot, in_use) or is_listed(slot, vacant) or block.generation == last_generation
+  }
+}
+
+// How many slots have reached their last generation. Each has had 2^32 - 64 lanes.
+pub spec fn HandleTable.worn_slots(self) -> Int {
+  @slots.count(block => block.generation == last_generation)
 }
 
 spec fn are_distinct(slots: [u32]) -> Bool {

@@ -14,6 +14,7 @@ spec fn is_relinking(
   is_chain(slots, order, end)
     and is_directory(directory, slots, order, end)
     and are_vacant(vacant, slots)
+    and none_is_lost(slots, order + pending, vacant)
     and are_distinct(pending)
     and (every slot in pending {
       slot < slots.size and not is_listed(slot, order) and not is_listed(slot, vacant)
@@ -343,4 +344,41 @@ proof fn lane_is_inside(block: Block, lane: Lane64) {
 
   ones_grow(block.present, lane + 1, word_bits)
   counts_all_ones(block.present)
+}
+
+// Each block that's in use covers a position, and any other slot is vacant or worn out.
+proof fn slots_are_accounted_for(table: HandleTable) {
+  claim table.slots.size <= table.covered + table.vacant.size + table.worn_slots()
+
+  blocks_cover(table.slots, table.order, table.covered, table.order.size)
+  counts_slots(table.slots, table.order, table.vacant, table.slots.size)
+}
+
+proof fn blocks_cover(slots: [Block], order: [u32], end: Int, count: Int) {
+  require is_chain(slots, order, end), 0 <= count <= order.size
+  claim count <= end_of_first(slots, order, count)
+
+  if count > 0 { blocks_cover(slots, order, end, count - 1) }
+}
+
+proof fn counts_slots(slots: [Block], in_use: [u32], vacant: [u32], end: Int) {
+  require none_is_lost(slots, in_use, vacant), 0 <= end <= slots.size
+  claim end
+    <= listed_below(in_use, end)
+      + listed_below(vacant, end)
+      + slots[..end].count(block => block.generation == last_generation)
+
+  if end > 0 {
+    counts_slots(slots, in_use, vacant, end - 1)
+    listed_grows(in_use, end - 1)
+    listed_grows(vacant, end - 1)
+  }
+}
+
+spec fn listed_below(slots: [u32], end: Int) -> Int { slots.count(slot => slot < end) }
+
+proof fn listed_grows(slots: [u32], slot: Int) {
+  claim listed_below(slots, slot + 1) >= listed_below(slots, slot) + Int(is_listed(slot, slots))
+
+  if slots.size > 0 { listed_grows(slots[..slots.size - 1], slot) }
 }
