@@ -44,6 +44,8 @@ pub type Pool<L: Lists> { pub lists: L, pub max_holes: Share, marks: Marks, hand
 // Registers the lists, which all have to be the same size. They may be empty. `sweep_if_due`
 // lets holes build up until they're more than `max_holes` of all the entries.
 pub fn Pool.new(take lists: L, max_holes: Share) -> Pool<L> fails WrongSize {
+  claim never panics
+  claim terminates
   claim every size: Size {
     if lists.has_size(size) { succeeds }
   }
@@ -76,6 +78,8 @@ pub fn Pool.live_count(self) -> Size { @size() - @hole_count() }
 pub fn Pool.append(edit self, take entries: L) -> ignorable Size fails WrongSize {
   spec size = old @size()
 
+  claim never panics
+  claim terminates
   claim if fails { identical(self, old self) }
   claim every count: Size {
     if (old @lists).has_size(size) and entries.has_size(count) { succeeds }
@@ -110,6 +114,8 @@ pub fn Pool.is_marked(self, position: Int) -> Bool {
 // Marks an entry for removal. Returns false if it was already marked.
 pub fn Pool.mark(edit self, position: Int) -> ignorable Bool {
   require 0 <= position < @size()
+  claim never panics
+  claim terminates
   claim result == not (old self).is_marked(position)
   claim @differs_only_in_marks(old self) and @hole_count() == old @hole_count() + Int(result)
   claim every at in 0..@size() {
@@ -136,6 +142,8 @@ pub fn Pool.mark_where(edit self, is_dead: fn(L, Int) -> Bool) -> ignorable Size
 // billions of entries.
 pub fn Pool.handle_at(edit self, position: Int) -> Handle<L> fails TooManyHandles {
   require 0 <= position < @size()
+  claim never panics
+  claim terminates
   claim succeeds == (old @handles).has_room_for(position)
 
   // However the pool has been used, it doesn't run out of handles early.
@@ -158,6 +166,8 @@ pub fn Pool.handle_at(edit self, position: Int) -> Handle<L> fails TooManyHandle
 // Returns the position of a handle's entry, which is good until the next sweep. Returns none from
 // the moment that the entry is marked, and ever after.
 pub fn Pool.find(self, handle: Handle<L>) -> Size? {
+  claim never panics
+  claim terminates
   claim if result is some(position) { position < @size() and not @is_marked(position) }
   claim if @has_given(handle) { (result is none) == is_gone(@handles, @marks, handle.ticket) }
 
@@ -171,6 +181,8 @@ pub fn Pool.find(self, handle: Handle<L>) -> Size? {
 pub fn Pool.mark_handle(edit self, handle: Handle<L>) -> ignorable Bool {
   spec found = (old self).find(handle)
 
+  claim never panics
+  claim terminates
   claim result == (found is not none)
   claim @differs_only_in_marks(old self) and @hole_count() == old @hole_count() + Int(result)
   claim every at in 0..@size() { @is_marked(at) == ((old self).is_marked(at) or found == at) }
@@ -183,6 +195,8 @@ pub fn Pool.mark_handle(edit self, handle: Handle<L>) -> ignorable Bool {
 pub fn Pool.sweep_if_due(edit self) -> L? fails WrongSize {
   spec is_due = old @hole_count() * old @max_holes.whole > old @size() * old @max_holes.parts
 
+  claim never panics
+  claim terminates
   claim if not is_due { succeeds and result is none and identical(self, old self) }
   claim if is_due { succeeds == (old @lists).has_size(old @size()) }
   claim if is_due and succeeds {
@@ -197,6 +211,8 @@ pub fn Pool.sweep_if_due(edit self) -> L? fails WrongSize {
 // Closes every hole now, and returns the removed entries in the order that they had. It fails, and
 // changes nothing, if a list was resized behind the pool's back.
 pub fn Pool.sweep(edit self) -> L fails WrongSize {
+  claim never panics
+  claim terminates
   claim succeeds == (old @lists).has_size(old @size())
   claim if succeeds { @is_swept_from(old self, result) } else { identical(self, old self) }
 

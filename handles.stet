@@ -211,7 +211,7 @@ pub fn HandleTable.follow_sweep(edit self, mask: Mask) {
 
 // Clears the lanes of the marked entries, for a row of blocks at a time.
 simd fn drop_lanes(edit slots: [Block], order: [u32], mask: Mask) {
-  proved require are_distinct(order)
+  proved require are_distinct(order), every slot in order { slot < slots.size }
   claim only_lost_lanes(old slots, slots)
   claim have_dropped(old slots, slots, order, mask.marks)
 

@@ -50,6 +50,10 @@ pub trait Lists: Owned edits, builds {
     claim (result is none) == @has_size(expected)
     claim if result is some(wrong) { wrong.expected == expected and wrong.size != expected }
 
+  // Whether every list has this size or is empty.
+  internal fits(self, size: Size) -> Bool uses nothing
+    claim if @has_size(size) or @has_size(0) { result }
+
   // Moves all of `more`'s items to the ends of these lists.
   internal take_from(edit self, edit more: Self)
     claim every size: Size {
@@ -63,6 +67,7 @@ pub trait Lists: Owned edits, builds {
   // Takes the marked entries out of every list that isn't empty, and returns them in lists of
   // their own.
   internal squeeze(edit self, mask: Mask) -> Self uses nothing
+    require @fits(mask.size)
     claim splits_each(old self, mask.marks, self, result)
 
   // Returns the sum of the items' costs, for the lists that aren't empty.
@@ -70,12 +75,17 @@ pub trait Lists: Owned edits, builds {
 
   // These three let each list be taken out by itself, in a record whose other lists are empty.
   internal list_count() -> Size
+
   internal empty() -> Self
+    claim result.has_size(0)
 
   // Swaps the list that has this number with `other`'s, or does nothing if there's no such list.
-  internal swap_list(edit self, edit other: Self, number: Int)
+  internal swap_list(edit self, edit other: Self, number: Size)
     claim has_taken(old self, old other, number, self)
     claim has_taken(old other, old self, number, other)
+    claim every size: Size {
+      if (old self).fits(size) and (old other).fits(size) { @fits(size) and other.fits(size) }
+    }
 }
 
 List<T: Item> is Lists {
@@ -110,6 +120,8 @@ List<T: Item> is Lists {
     if @size == expected { none } else { WrongSize { list: "", size: @size, expected } }
   }
 
+  fn fits(self, size: Size) -> Bool { @size == size or @is_empty() }
+
   fn take_from(edit self, edit more: List<T>) { @append(more.take()) }
 
   fn squeeze(edit self, mask: Mask) -> List<T> {
@@ -124,7 +136,7 @@ List<T: Item> is Lists {
 
   fn empty() -> List<T> { [] }
 
-  fn swap_list(edit self, edit other: List<T>, number: Int) {
+  fn swap_list(edit self, edit other: List<T>, number: Size) {
     if number == 0 { swap(edit self, edit other) }
   }
 }
@@ -207,6 +219,14 @@ every record of Lists is Lists {
     none
   }
 
+  fn fits(self, size: Size) -> Bool {
+    for part in Self {
+      if not self[part].fits(size) { return false }
+    }
+
+    true
+  }
+
   fn take_from(edit self, edit more: Self) {
     for part in Self { self[part].take_from(edit more[part]) }
   }
@@ -232,10 +252,10 @@ every record of Lists is Lists {
     Self { for _<F> => F.empty() } catch _ { panic("has_no_rules refuses rules") }
   }
 
-  fn swap_list(edit self, edit other: Self, number: Int) {
+  fn swap_list(edit self, edit other: Self, number: Size) {
     var first = 0
     for part<F> in Self {
-      self[part].swap_list(edit other[part], number - first)
+      if number >= first { self[part].swap_list(edit other[part], number - first) }
       first += F.list_count()
     }
   }

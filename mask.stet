@@ -1,7 +1,7 @@
 // The removal mask that drives one sweep. It has a bit for each entry, and a set bit is a hole.
 import masks
 import ./bits { counts_a_byte, ones_below }
-import ./marks { Marks, counts_all_holes, counts_grow, counts_holes, places_below }
+import ./marks { Marks, counts_all_holes, counts_grow, counts_holes, holes_fit, places_below }
 
 part proofs/mask
 
@@ -80,6 +80,7 @@ simd fn hole_offsets(words: [u64], holes: Size, marks: ProofOnly<Marks>) -> List
       spec before = offsets
       dead = u8.wrap(word >> (byte * 8))
       start = u8(index % section_words * word_bits + byte * 8)
+      proof holes_fit(marks, index * word_bits + byte * 8)
       edit next = offsets[found..found + batch]
       for k in 0..batch { next[k] = packing[dead][k] | start }
       proof byte_adds_offsets(before, offsets, marks, word, index, byte)

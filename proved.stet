@@ -57,6 +57,15 @@ pub fn refuses_only_uneven_lists(take ships: Ships) -> Bool {
   is_even and pool.size() == size
 }
 
+// `mark_where` can't claim this for itself, since the caller's test might crash or hang.
+pub fn marks_without_crashing(edit pool: Pool<Ships>) -> Size {
+  claim never panics
+  claim terminates
+
+  pool.mark_where((ships, at) => ships.is_docked.get(at) == true)
+  pool.live_count()
+}
+
 spec fn is_same_ship(a: Ships, at: Int, b: Ships, to: Int) -> Bool {
   is_same(a.name, at, b.name, to)
     and is_same(a.position.0, at, b.position.0, to)

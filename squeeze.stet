@@ -1,7 +1,7 @@
 // Closes the gaps in one list.
 import masks
 import ./bits { counts_a_byte, counts_all_ones, ones_below, ones_grow }
-import ./marks { Marks, counts_all_holes, counts_grow, counts_holes, places_below }
+import ./marks { Marks, counts_all_holes, counts_grow, counts_holes, holes_fit, places_below }
 import ./mask {
   Mask, batch, packing, packing_packs, section_size, section_words, sums_words, word_bits,
 }
@@ -16,6 +16,7 @@ pub trait Item: Owned + Copy {
 
   // Takes the marked items out and returns them. Both parts keep their order.
   internal squeeze(edit items: List<Self>, mask: Mask) -> List<Self> uses nothing
+    require items.size == mask.size
     claim is_split(old items, mask.marks, items, result)
 }
 
@@ -83,6 +84,8 @@ simd fn by_shuffles<T: Plain, Lane: Plain, lanes>(
   require lanes == 4 or lanes == 8
   require items.size == mask.size
   claim is_split(old items, mask.marks, items, result)
+  claim never panics
+  claim terminates
 
   by_words(edit items, mask, copy_holes, (edit all, start, to, survivors) => {
     spec before = all
@@ -115,6 +118,8 @@ simd fn by_shuffles<T: Plain, Lane: Plain, lanes>(
 simd fn by_swaps<T: Owned + Copy>(edit items: List<T>, mask: Mask) -> List<T> {
   require items.size == mask.size
   claim is_split(old items, mask.marks, items, result)
+  claim never panics
+  claim terminates
 
   by_words(edit items, mask, push_holes, (edit all, start, to, survivors) => {
     spec before = all
@@ -172,6 +177,13 @@ inline fn by_words<T: Owned + Copy>(
     if index % section_words == 0 {
       count = mask.words[index..].first_items(section_words).sum(word => word.count_ones())
       spec saved = removed
+      proof offsets_are_inside(mask, index, count)
+      prove removed.size == mask.marks.holes_before(start)
+      prove removed.size + count + batch <= mask.offsets.size
+      prove every k in 0..count {
+        mask.offsets[removed.size + k] < min(section_size, items.size - start)
+      }
+
       save(
         items[start..].first_items(section_size),
         mask.offsets[removed.size..],
@@ -217,6 +229,8 @@ inline fn by_words<T: Owned + Copy>(
 
 // Copies the items at the first `count` of these offsets.
 inline fn push_holes<T: Owned + Copy>(section: [T], offsets: [u8], count: Size, edit out: List<T>) {
+  require count <= offsets.size
+  require section.size == section_size or offsets[..count].all(offset => offset < section.size)
   claim has_copied(section, offsets, count, old out, out)
 
   for offset in offsets[..count] { out.push(section[offset]) }
@@ -224,6 +238,8 @@ inline fn push_holes<T: Owned + Copy>(section: [T], offsets: [u8], count: Size, 
 
 // The same for numbers. It's faster to copy whole batches, and then drop the extra items.
 inline fn copy_holes<T: Plain>(section: [T], offsets: [u8], count: Size, edit out: List<T>) {
+  require count + batch <= offsets.size
+  require section.size == section_size or offsets[..count].all(offset => offset < section.size)
   claim has_copied(section, offsets, count, old out, out)
 
   if section.size != section_size { return push_holes(section, offsets, count, edit out) }

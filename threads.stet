@@ -10,6 +10,7 @@ type Job<L: Lists> { number: Size, lists: L, removed: L }
 
 // Takes the marked entries out of every list, and returns them in lists of their own.
 pub fn squeeze_all<L: Lists>(edit lists: L, mask: Mask) -> L {
+  require lists.fits(mask.size)
   claim splits_each(old lists, mask.marks, lists, result)
 
   to_move = mask.size - mask.first_word_with_hole() * word_bits
@@ -21,10 +22,12 @@ pub fn squeeze_all<L: Lists>(edit lists: L, mask: Mask) -> L {
 }
 
 fn squeeze_on_threads<L: Lists>(edit lists: L, mask: Mask) -> L {
+  require lists.fits(mask.size)
   claim splits_each(old lists, mask.marks, lists, result)
 
   var jobs = List<Job<L>>()
   for number in 0..L.list_count() {
+    invariant lists.fits(mask.size) and every job in jobs { job.lists.fits(mask.size) }
     invariant jobs.size == number
       and every at, job in jobs { job.number == at and job.has_list_of(old lists) }
     invariant every later in number..L.list_count() {

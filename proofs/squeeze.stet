@@ -165,6 +165,39 @@ proof fn no_holes_no_change<T: Exact>(items: [T], marks: Marks) {
   if marks.holes == 0 { counts_all_holes(marks, items.size) }
 }
 
+// Whether the first `count` offsets are in a section of this size, and a spare batch follows them.
+spec fn are_inside(offsets: [u8], count: Int, size: Int) -> Bool {
+  count + batch <= offsets.size and every k in 0..count { offsets[k] < size }
+}
+
+proof fn offsets_are_inside(mask: Mask, index: Int, count: Int) {
+  spec start = index * word_bits
+  spec first = mask.marks.holes_before(start)
+
+  require 0 <= index < mask.words.size, index % section_words == 0
+  require count
+    == mask.words[index..min(index + section_words, mask.words.size)].sum(word => word.count_ones())
+
+  claim first <= mask.offsets.size
+    and are_inside(mask.offsets[first..], count, min(section_size, mask.size - start))
+
+  last = min(index + section_words, mask.words.size)
+  sums_words(mask.words, mask.marks, index, last)
+  holes_fit(mask.marks, start)
+  holes_fit(mask.marks, last * word_bits)
+  offsets_are_below(mask, start, last * word_bits)
+}
+
+proof fn offsets_are_below(mask: Mask, start: Int, end: Int) {
+  require 0 <= start <= end <= start + section_size, start % section_size == 0
+  claim every hole in mask.marks.holes_before(start)..mask.marks.holes_before(end) {
+    hole < mask.offsets.size and start + mask.offsets[hole] < mask.size
+  }
+
+  holes_fit(mask.marks, end)
+  if end > start { offsets_are_below(mask, start, end - 1) }
+}
+
 proof fn section_is_saved<T: Exact>(
   original: [T],
   mask: Mask,
