@@ -51,10 +51,24 @@ pub fn refuses_only_uneven_lists(take ships: Ships) -> Bool {
   claim result
 
   size = ships.name.size
-  is_even =
-    ships.position.0.size == size and ships.position.1.size == size and ships.is_docked.size == size
-  pool = Pool(ships, Share.percent(10)) catch _ { return not is_even }
-  is_even and pool.size() == size
+  was_even = is_even(ships)
+  pool = Pool(ships, Share.percent(10)) catch _ { return not was_even }
+  was_even and pool.size() == size
+}
+
+// The first two laws would hold of a pool that refused every call. This one says that ordinary use
+// is never refused.
+pub fn is_never_refused(take ships: Ships, held: u32, take born: Ships)
+    fails TooManyHandles | WrongSize {
+  require held < ships.name.size, held < u32.max_value()
+  claim if is_even(ships) and is_even(born) { succeeds }
+
+  var pool = Pool(ships, Share.percent(10))
+  handle = pool.handle_at(held)
+  pool.append(born)
+  pool.mark_handle(handle)
+  _ = pool.sweep_if_due()
+  _ = pool.sweep()
 }
 
 // `mark_where` can't claim this for itself, since the caller's test might crash or hang.
@@ -64,6 +78,11 @@ pub fn marks_without_crashing(edit pool: Pool<Ships>) -> Size {
 
   pool.mark_where((ships, at) => ships.is_docked.get(at) == true)
   pool.live_count()
+}
+
+fn is_even(ships: Ships) -> Bool {
+  size = ships.name.size
+  ships.position.0.size == size and ships.position.1.size == size and ships.is_docked.size == size
 }
 
 spec fn is_same_ship(a: Ships, at: Int, b: Ships, to: Int) -> Bool {
