@@ -88,7 +88,6 @@ simd fn hole_offsets(words: [u64], holes: Size, marks: ProofOnly<Marks>) -> List
     }
   }
 
-  proof counts_all_holes(marks, words.size * word_bits)
   proof places_below(marks, words.size * word_bits)
   offsets[holes..].fill(0)
   offsets

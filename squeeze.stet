@@ -177,12 +177,11 @@ inline fn by_words<T: Owned + Copy>(
     if index % section_words == 0 {
       count = mask.words[index..].first_items(section_words).sum(word => word.count_ones())
       spec saved = removed
-      proof offsets_are_inside(mask, index, count)
+
+      // Every earlier hole has been saved, so the next offsets are this section's.
       prove removed.size == mask.marks.holes_before(start)
+      proof offsets_are_inside(mask, index, count)
       prove removed.size + count + batch <= mask.offsets.size
-      prove every k in 0..count {
-        mask.offsets[removed.size + k] < min(section_size, items.size - start)
-      }
 
       save(
         items[start..].first_items(section_size),

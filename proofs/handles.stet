@@ -66,26 +66,6 @@ proof fn chain_is_untouched(
   claim is_chain(changed, order, end) and is_directory(directory, changed, order, end)
 }
 
-proof fn chain_grows(
-  slots: [Block],
-  order: [u32],
-  directory: [u32],
-  written: [u32],
-  end: Int,
-  slot: u32,
-) {
-  spec word = end.ceil_div(word_bits)
-
-  require is_chain(slots, order, end), is_directory(directory, slots, order, end)
-  require slot < slots.size, slots[slot].present != 0, slots[slot].start == end
-  require word < written.size,
-    written[word] == order.size,
-    every w in 0..word { written[w] == directory[w] }
-
-  claim is_chain(slots, order + [slot], slots[slot].end())
-  claim is_directory(written, slots, order + [slot], slots[slot].end())
-}
-
 proof fn block_is_added(
   slots: [Block],
   order: [u32],
@@ -131,7 +111,6 @@ proof fn relinking_starts(table: HandleTable, slots: [Block], word: Int) {
   chain_is_sorted(table.slots, table.order, table.covered)
 
   chain_is_untouched(table.slots, slots, order, table.directory + [0], end)
-  prove are_vacant(table.vacant, slots)
 }
 
 proof fn block_is_kept(
@@ -153,8 +132,6 @@ proof fn block_is_kept(
   spec written = directory.with_item_at(end.ceil_div(word_bits), u32(order.size))
 
   claim is_relinking(after, order + [pending[0]], written, vacant, block.end(), pending[1..])
-
-  chain_grows(after, order, directory, written, end, pending[0])
 }
 
 proof fn block_is_freed(
@@ -296,7 +273,6 @@ proof fn block_follows(
   claim are_following(table, dropped, slots.with_item_at(slot, block), marks, done + 1, block.end())
 
   lanes_count_survivors(table.slots[slot], dropped[slot], marks, word_bits)
-  counts_all_ones(table.slots[slot].present)
   counts_all_ones(block.present)
 }
 
@@ -338,9 +314,7 @@ proof fn one_lane_has_it(table: HandleTable, index: Int, lane: Lane64) {
 proof fn lane_is_inside(block: Block, lane: Lane64) {
   require has_bit(block.present, lane)
   claim block.present != 0 and block.position(lane) < block.end()
-  claim every later in lane + 1..word_bits { block.position(lane) < block.position(later) } by {
-    ones_grow(block.present, lane + 1, later)
-  }
+  claim every later in lane + 1..word_bits { block.position(lane) < block.position(later) }
 
   ones_grow(block.present, lane + 1, word_bits)
   counts_all_ones(block.present)
@@ -368,17 +342,7 @@ proof fn counts_slots(slots: [Block], in_use: [u32], vacant: [u32], end: Int) {
       + listed_below(vacant, end)
       + slots[..end].count(block => block.generation == last_generation)
 
-  if end > 0 {
-    counts_slots(slots, in_use, vacant, end - 1)
-    listed_grows(in_use, end - 1)
-    listed_grows(vacant, end - 1)
-  }
+  if end > 0 { counts_slots(slots, in_use, vacant, end - 1) }
 }
 
 spec fn listed_below(slots: [u32], end: Int) -> Int { slots.count(slot => slot < end) }
-
-proof fn listed_grows(slots: [u32], slot: Int) {
-  claim listed_below(slots, slot + 1) >= listed_below(slots, slot) + Int(is_listed(slot, slots))
-
-  if slots.size > 0 { listed_grows(slots[..slots.size - 1], slot) }
-}

@@ -48,6 +48,5 @@ pub proof fn holes_fit(marks: Marks, end: Int) {
   require end >= 0
   claim marks.holes_before(end) <= marks.holes
 
-  counts_grow(marks, end, end + marks.size())
   counts_all_holes(marks, end + marks.size())
 }

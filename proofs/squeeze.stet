@@ -184,7 +184,6 @@ proof fn offsets_are_inside(mask: Mask, index: Int, count: Int) {
   last = min(index + section_words, mask.words.size)
   sums_words(mask.words, mask.marks, index, last)
   holes_fit(mask.marks, start)
-  holes_fit(mask.marks, last * word_bits)
   offsets_are_below(mask, start, last * word_bits)
 }
 
@@ -194,7 +193,6 @@ proof fn offsets_are_below(mask: Mask, start: Int, end: Int) {
     hole < mask.offsets.size and start + mask.offsets[hole] < mask.size
   }
 
-  holes_fit(mask.marks, end)
   if end > start { offsets_are_below(mask, start, end - 1) }
 }
 
@@ -266,7 +264,6 @@ proof fn word_is_packed<T: Exact>(original: [T], mask: Mask, before: [T], after:
   } by {
     prove ones_below(~word, at - start)
       == marks.survivors_before(at) - marks.survivors_before(start)
-    prove is_copied(original, at, before, at)
   }
 }
 
