@@ -49,14 +49,15 @@ demo/main.stet is a larger example, a fountain of sparks: `stet build demo/main.
 | `size()`, `live_count()`, `hole_count()`, `is_marked(position)` | `size()` counts the holes too. |
 
 - **Holes stay in the lists until a sweep.** A loop that mustn't see them, such as drawing, skips those for which `is_marked` is true. `mark_where` runs its test on them too.
-- **Leave adding, removing and reordering to the pool.** If a list has the wrong size, `Pool(…)`, `append` and a sweep fail with `WrongSize`, which names it. But the pool can't tell if you sort a list.
-- **Use a handle only with its own pool,** or with a copy that was made after the handle. In another pool of the same type, it may find a stranger.
+- **Leave adding, removing and reordering to the pool.** If a list has the wrong size, `Pool(…)`, `append` and a sweep fail with `WrongSize`, which names it. No other call checks, not even a `sweep_if_due` that isn't due, and `mark_where` doesn't see items that you pushed yourself. The pool can't tell at all if you sort a list.
+- **Use a handle only with its own pool,** or with a copy that was made after the handle. In another pool of the same type, it may find a stranger. That includes a new pool in the same variable, and an older copy that you go back to. To start again safely, mark every entry and sweep.
 
 ## Speed
 
-Lists of Bools and of the built-in numbers up to 64 bits are shuffled, eight items at a time, or four if they're 64-bit. Items of any other type that can be copied, such as records, texts and ranged numbers, are moved one at a time. So for the fastest sweep, keep a position as `x`, `y` and `z` lists, and not as one list of records.
+Lists of Bools and of the built-in numbers up to 64 bits are shuffled, eight items at a time, or four if they're 64-bit. Items of any other type that can be copied, such as records, texts and ranged numbers, are handled one at a time. So for the fastest sweep, keep a position as `x`, `y` and `z` lists, and not as one list of records.
 
-- **A large sweep uses several cores,** with a list to each. That starts at about 200,000 entries in four lists of F32s, or fewer in more lists. `STET_CORES=1` keeps it on one. Since it may use threads, a native program gets Stet's full runtime, which adds 1 MB and allocates a little more slowly.
+- **Survivors are moved, but removed items are copied,** with all that they own. A sweep that removes 1 GB of texts or nested lists needs another 1 GB while it runs. Keep a large item in a `Frozen`, which copies only a pointer.
+- **A large sweep uses several cores,** with a list to each. That starts at about 200,000 entries in four lists of F32s, or fewer in more lists. `STET_CORES=1` keeps it on one. Since it may use threads, a native program gets Stet's full runtime, which adds 1 MB and allocates a little more slowly. For the same reason, an item can't hold a `shared` type that isn't locked.
 - **Handles are cheap.** One takes 8 bytes, and a sweep updates them 64 entries at a time. Apart from your lists, a pool takes a byte an entry, and about a byte more once it has handles. If long-lived entries are scattered thinly among short-lived ones, that can rise to 28 bytes.
 - **A plain loop that skips the holes can be vectorized,** if it does simple arithmetic on the lists at `at` and begins with `if pool.is_marked(at) { continue }`.
 
@@ -82,12 +83,13 @@ bench/main.stet marks and sweeps five lists (two F32s, a u16, a u8 and an Int), 
 - **`append`** puts the new entries after the others, unmarked, and leaves the others as they were.
 - **`sweep_if_due`** sweeps when the holes exceed your share, unless it refuses the lists' sizes, and otherwise changes nothing. The comparison is exact.
 - **Refusals.** `Pool(…)` refuses just those lists that differ in size. So do `append` and a sweep, which also refuse lists that aren't the pool's size. `handle_at` fails just when the table of handles has no room. A call that fails changes nothing.
+- **Handles don't run out early.** `handle_at` succeeds for the first 2^32 - 1 positions, less one for each slot of the table that has worn out. That takes some 4 billion entries a slot, and until then an empty slot stays available.
+- **No crash or hang.** Given a position inside the pool, and enough memory, the calls end without a panic, even with resized lists or another pool's handle. For `mark_where` that also depends on your test, so it's proved just for the one in proved.stet.
 
 The claims are on the calls in dense_pool.stet, and proved.stet has some that span several calls. `stet prove --list-claims` lists them.
 
 **Where the proofs stop**
-- They're about calls that return. That a call doesn't panic or run forever is only tested.
-- The pool's calls are proved for any lists. What they rely on in a record or a type of item is proved type by type, here for those in proved.stet, tests/large.stet, the demo and the benchmarks. Those have every type that's shuffled. To have it proved for yours, write a claim on a function of your own that calls the pool.
+- The pool's calls are proved for any lists. What they rely on in a record or a type of item is proved type by type, here for those in proved.stet, tests/large.stet, the demo and the benchmarks. Those have every type that's shuffled. To have it proved for yours, write a claim on a function of your own that calls the pool. `claim never panics` works there, though it may need `stet prove --thorough`. A program that says `must not panic` can't be released with this package.
 - Which entries `mark_where` marks is proved only if your test changes nothing and uses no port. One that draws random numbers isn't covered.
 - They can't stop you from reordering `lists` yourself, or from using a handle with another pool.
 - They assume std's claims, and that threads and vector instructions give a plain loop's results.
@@ -95,10 +97,11 @@ The claims are on the calls in dense_pool.stet, and proved.stet has some that sp
 **Only tested**
 - `WrongSize` names the right list, and gives its size.
 - `mark_where` asks about each entry once, in order, and marks by the answers even if the test changes something.
-- Empty blocks of handles are used again, and a record with a `where` doesn't build.
+- Empty slots of handles are used before new ones are added.
+- A record with a `where`, or an item of a `shared` type, doesn't build.
 
-The tests also compare the pool with a plain list of rows on generated steps, and the shuffles with a plain loop on every mask of a row. They reach `TooManyHandles` with a table of one or two blocks. test/large.sh takes a million entries of every item type through the real vector instructions and threads, with and without AVX-512.
+The tests also compare the pool with a plain list of rows on generated steps, and the shuffles with a plain loop on every mask of a row. They reach `TooManyHandles` with a table of one or two blocks. test/large.sh takes a million entries of every item type, and then every size up to 520, through the real vector instructions and threads, with and without AVX-512.
 
 **Checked at run time**
-- Passing a position outside the pool, or making a share over 100%, is a panic.
+- Passing a position outside the pool, or making a share that's over 100% or out of 0, is a panic.
 - The position that a handle finds is checked to be inside the pool on every call. Only another pool's handle could fail that, and it's reported gone.

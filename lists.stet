@@ -1,5 +1,5 @@
 // Treats a caller's record of parallel lists as one thing. It goes through the record's fields, so
-// a list can't be left out of a sweep.
+// a list can't be left out of a sweep by accident.
 import type_parts { Refused }
 import ./marks { Marks }
 import ./mask { Mask }

@@ -226,7 +226,8 @@ inline fn by_words<T: Owned + Copy>(
   removed
 }
 
-// Copies the items at the first `count` of these offsets.
+// Copies the items at the first `count` of these offsets. Any byte is inside a whole section, so
+// only a short one has its offsets checked.
 inline fn push_holes<T: Owned + Copy>(section: [T], offsets: [u8], count: Size, edit out: List<T>) {
   require count <= offsets.size
   require section.size == section_size or offsets[..count].all(offset => offset < section.size)

@@ -26,3 +26,5 @@ build 'data Ships { x: List<Int>, y: List<Int> }' 'x: [], y: []'
 refused 'data Ships { x: List<Int>, y: Int }' 'x: [], y: 0' 'fields are all Lists'
 refused 'data Ships { x: List<Int>, y: List<Int> } where x.size == y.size' 'x: [], y: []' \
   "can't have a \`where\` in a pool"
+refused 'shared type Radio { calls: Int }
+data Ships { radio: List<Radio> }' 'radio: []' "shared type that isn't locked"
