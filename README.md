@@ -89,7 +89,7 @@ bench/main.stet marks and sweeps five lists (two F32s, a u16, a u8 and an Int), 
 The claims are on the calls in dense_pool.stet, and proved.stet has some that span several calls. `stet prove --list-claims` lists them.
 
 **Where the proofs stop**
-- The pool's calls are proved for any lists. What they rely on in a record or a type of item is proved type by type, here for those in proved.stet, tests/large.stet, the demo and the benchmarks. Those have every type that's shuffled. To have it proved for yours, write a claim on a function of your own that calls the pool. `claim never panics` works there, though it may need `stet prove --thorough`. A program that says `must not panic` can't be released with this package.
+- The calls are proved type by type, here for the records and items in proved.stet, tests/large.stet, the demo and the benchmarks. Those have every type that's shuffled. To have it proved for yours, write a claim on a function of your own that calls the pool. `claim never panics` works there, though it may need `stet prove --thorough`. A program that says `must not panic` can't be released with this package.
 - Which entries `mark_where` marks is proved only if your test changes nothing and uses no port. One that draws random numbers isn't covered.
 - They can't stop you from reordering `lists` yourself, or from using a handle with another pool.
 - They assume std's claims, and that threads and vector instructions give a plain loop's results.
