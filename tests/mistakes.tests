@@ -1,0 +1,58 @@
+// Mistakes that a caller can make, and that a pool has to notice.
+import dense_pool { Handle, Pool, Share }
+
+data Ships { name: List<Text>, fuel: List<u16> }
+
+const quarter = Share.percent(25)
+
+fn ships(take name: List<Text>) -> Ships { Ships { fuel: List.filled(name.size, u16(9)), name } }
+
+test "last level's handle doesn't find or mark one of this level's ships" {
+  var pool = Pool(ships(["Gull", "Hawk"]), quarter)
+  hawk = pool.handle_at(1)
+  pool = Pool(ships(["Kite", "Tern"]), quarter)
+  tern = pool.handle_at(1)
+  expect pool.find(hawk) is none and not pool.mark_handle(hawk) and hawk != tern
+  expect pool.find(tern) == 1 and pool.hole_count() == 0
+}
+
+data Level { pool: Pool<Ships>, held: List<Handle<Ships>> }
+
+fn fleet(count: Size) -> Ships { ships(List.filled_by(count, n => "ship {n}")) }
+
+fn new_level() -> Level {
+  var pool = Pool(fleet(200), quarter)
+  held = List.filled_by(200, at => pool.handle_at(at))
+  Level { pool, held }
+}
+
+fn Level.play(edit self) {
+  @pool.mark_where((_, at) => at % 2 == 0)
+  _ = @pool.sweep()
+  first = @pool.append(fleet(100))
+  for at in first..@pool.size() { @held.push(@pool.handle_at(at)) }
+}
+
+fn Level.finds_none_of(self, other: Level) -> Bool {
+  other.held.all(handle => @pool.find(handle) is none)
+}
+
+test "pools that had the same lists and the same calls find none of each other's handles" {
+  var one = new_level(), other = new_level()
+  expect one.finds_none_of(other) and other.finds_none_of(one)
+
+  one.play()
+  other.play()
+  expect one.held.size == 300 and other.held.size == 300
+  expect one.finds_none_of(other) and other.finds_none_of(one)
+  expect one.pool.find(one.held[199]) == 99 and other.pool.find(other.held[199]) == 99
+}
+
+test "a copy counts as the same pool, so a handle that was taken before it works in both" {
+  var original = Pool(ships(["Gull", "Hawk", "Kite"]), quarter)
+  kite = original.handle_at(2)
+  var copied = copy original
+  copied.mark(0)
+  _ = copied.sweep()
+  expect copied.find(kite) == 1 and original.find(kite) == 2
+}
