@@ -107,6 +107,10 @@ fn World.take_step(edit self, step: Step) {
     :sweep => expect @pool.sweep() == @sweep_rows()
   }
 
+  @expect_agreement()
+}
+
+fn World.expect_agreement(self) {
   expect @pool.lists == columns_of(@rows)
   expect @pool.hole_count() == @rows.count(row => row.is_marked)
   expect List.filled_by(@pool.size(), at => @pool.is_marked(at)) == @rows.map(row => row.is_marked)
@@ -134,5 +138,28 @@ test "it still agrees after many rounds of births, handles and deaths" {
     world.take_step(:mark_held(u16(rng.below(1000))))
     world.take_step(:mark_multiples(u8(rng.below(16))))
     world.take_step(:sweep_if_due)
+  }
+}
+
+// Another pool's handles find nothing here, mark nothing, and aren't among this pool's own.
+fn World.expect_strangers(edit self, other: World) {
+  for handle, _ in other.held {
+    expect @pool.find(handle) is none and not @pool.mark_handle(handle) and not @held.has(handle)
+  }
+
+  @expect_agreement()
+}
+
+// Pools are most alike when they take the same steps.
+type Turn = first(Step) | second(Step) | both(Step)
+type Turns = List<Turn> where it.size <= 20
+
+test "a handle is gone in a pool that was made separately" (percent: Percent, turns: Turns) {
+  var first = new_world(percent), second = new_world(percent)
+  for turn in turns {
+    if turn is :first(step) | :both(step) { first.take_step(step) }
+    if turn is :second(step) | :both(step) { second.take_step(step) }
+    first.expect_strangers(second)
+    second.expect_strangers(first)
   }
 }
