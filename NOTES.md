@@ -4,7 +4,6 @@
 - **When does an automatic sweep run?** The spec says that the package decides when, but not in which call. A sweep in the middle of marking would move entries under the caller's loop. So marking never sweeps: the caller calls `sweep_if_due` once a step, and the pool decides there.
 - **A share of what?** It's taken as holes over all entries, holes included. Exactly the share is not "exceeding" it, so a share of 0 sweeps at the first hole, and a share of 100% never sweeps by itself.
 - **Is a marked entry gone before it's swept?** It's taken to be, so that what a handle reports doesn't depend on when the pool chooses to sweep.
-- **Should a handle from another pool report "gone"?** Today it may find a stranger, and `mark_handle` then marks that one. It happens after `pool = Pool(…)` for a new level, or after going back to an older copy. An id for each pool would stop the first, but not the second. It would make handles larger, and has to come from the caller or from the Random port.
 - **Should the pool stop callers from reordering or resizing `lists`?** They're open so that callers can write plain, fast loops. After a sort, or a `swap_remove` and a `push`, handles find the wrong entries and nothing fails. Stopping that means lending only items, which changes every caller.
 - **Should `sweep_if_due` check the sizes even when it isn't due?** Today it doesn't, so a caller who fills an empty pool by pushing to `lists` never gets an error, and none of those entries can be marked. Checking would cost a comparison for each list, and would refuse a list that's only resized for a while.
 - **Should a sweep move the removed items, and not copy them?** Copying briefly doubles the memory that they own. A plain version that moves them made the sweeps of bench/particles.stet take twice as long, so they're copied.
@@ -12,8 +11,8 @@
 ## Rules that must always hold
 1. Survivors keep their order, and each keeps all of its own values, in every list.
 2. Every entry that I mark comes back from a sweep exactly once, with its own values, and no other entry does.
-3. My handle finds its original entry, or tells me that it's gone. It never finds another entry, even after its slot is reused.
-4. My handle never says "gone" of an entry that I haven't marked.
+3. My handle finds its original entry, or tells me that it's gone. It never finds another entry, even after its slot is reused, or in a pool that was made separately. README.md gives the limits for pools that have the same number, and for copies.
+4. In its own pool, my handle never says "gone" of an entry that I haven't marked.
 5. An automatic sweep happens when holes exceed the share that I chose, and only then.
 6. Lists of different sizes are refused when I register, append to or sweep them, and the refusal changes nothing.
 7. No call crashes or hangs if I give it a position inside the pool, and I don't run out of handles before I have billions of entries.
@@ -22,6 +21,7 @@
 - Removed entries come back in the order that they had in the pool, not the order in which they were marked.
 - Marking an entry twice is harmless, and counts once. A mark can't be undone.
 - All handles to one entry are equal. A handle to an entry that's already marked reports it gone.
+- Randomness only tells pools apart. No position, count or removed entry depends on the draw.
 - Handles are tracked in blocks of up to 64 neighboring entries, and a pool can have 2^32 - 1 blocks. `handle_at` then fails with `TooManyHandles`, and changes nothing.
 - The lists are registered when the pool is made, and no list can be added later.
 - Every field of the record is swept, unless the caller's own `is Lists` line says to `skip` it.

@@ -2,7 +2,7 @@
 
 A Stet package that removes dead entries from parallel lists in bulk. You register your lists, mark the entries that die, and hold handles to the ones that you care about. When enough holes have built up, the pool closes them all with SIMD shuffles, returns the removed entries and updates the handles. Survivors keep their order.
 
-Add it to a project with `stet add PATH/TO/THIS/FOLDER games/dense_pool`.
+Add it to a project with `stet add PATH/TO/THIS/FOLDER games/dense_pool`. `Pool(…)` draws a random number to tell pools apart, so write `may use Random` below the package's entry in your package.stet. A program that only calls `Pool.numbered` needs no grant.
 
 ```stet
 import games/dense_pool { Pool, Share }
@@ -38,6 +38,7 @@ demo/main.stet is a larger example, a fountain of sparks: `stet build demo/main.
 | Call | What it does |
 |-|-|
 | `Pool(lists, max_holes)` | Registers a List, or a `data` record or tuple of them, which may nest. The share is `Share.percent(25)`, or a fraction such as `Share(1, 200)`, and `pool.max_holes` can be changed later. |
+| `Pool.numbered(lists, max_holes, number)` | The same without randomness. The number is any Int that none of your other pools has had. |
 | `lists` | Your lists, to read and change in place. |
 | `append(entries)` | Adds entries at the end, and returns the position of the first. |
 | `mark(position)`, `mark_handle(handle)` | Marks one entry for removal, which makes it a *hole*. Nothing moves yet. |
@@ -45,12 +46,15 @@ demo/main.stet is a larger example, a fountain of sparks: `stet build demo/main.
 | `sweep_if_due()` | Sweeps if the holes are more than `max_holes` of all entries, and returns the removed entries, or else none. Call it once a step. |
 | `sweep()` | Sweeps now, and returns the removed entries. |
 | `handle_at(position)` | Returns a handle to an entry. There's nothing to release. |
-| `find(handle)` | Returns the entry's position, which is good until the next sweep, or none once it has been marked. |
+| `find(handle)` | Returns the entry's position, which is good until the next sweep, or none once it has been marked, or if the handle is a separate pool's. |
 | `size()`, `live_count()`, `hole_count()`, `is_marked(position)` | `size()` counts the holes too. |
 
 - **Holes stay in the lists until a sweep.** A loop that mustn't see them, such as drawing, skips those for which `is_marked` is true. `mark_where` runs its test on them too.
 - **Leave adding, removing and reordering to the pool.** If a list has the wrong size, `Pool(…)`, `append` and a sweep fail with `WrongSize`, which names it. No other call checks, not even a `sweep_if_due` that isn't due, and `mark_where` doesn't see items that you pushed yourself. The pool can't tell at all if you sort a list.
-- **Use a handle only with its own pool,** or with a copy that was made after the handle. In another pool of the same type, it may find a stranger. That includes a new pool in the same variable, and an older copy that you go back to. To start again safely, mark every entry and sweep.
+- **A handle is gone in a pool that was made separately,** such as the next level's, and equals none of that pool's handles. Each pool has a number for this, and nothing else depends on it. That has three limits.
+  - `Pool(…)` draws the number, so two pools are mistaken for each other by a chance of 1 in 2^63 - 1. If you provide `Random` yourself, it mustn't repeat its draws, as it would if each level began with the same seed.
+  - Pools from `Pool.numbered` are always told apart if their numbers differ. Keeping them different is your job.
+  - A copy counts as the same pool, and a handle that was taken before the copy works in both. One that's taken afterwards is only good in the one that gave it, so it may find a stranger if you go back to an older copy.
 
 ## Speed
 
@@ -58,7 +62,7 @@ Lists of Bools and of the built-in numbers up to 64 bits are shuffled, eight ite
 
 - **Survivors are moved, but removed items are copied,** with all that they own. A sweep that removes 1 GB of texts or nested lists needs another 1 GB while it runs. Keep a large item in a `Frozen`, which copies only a pointer.
 - **A large sweep uses several cores,** with a list to each. That starts at about 200,000 entries in four lists of F32s, or fewer in more lists. `STET_CORES=1` keeps it on one. Since it may use threads, a native program gets Stet's full runtime, which adds 1 MB and allocates a little more slowly. For the same reason, an item can't hold a `shared` type that isn't locked.
-- **Handles are cheap.** One takes 8 bytes, and a sweep updates them 64 entries at a time. Apart from your lists, a pool takes a byte an entry, and about a byte more once it has handles. If long-lived entries are scattered thinly among short-lived ones, that can rise to 28 bytes.
+- **Handles are cheap.** One takes 16 bytes, and a sweep updates them 64 entries at a time. Apart from your lists, a pool takes a byte an entry, and about a byte more once it has handles. If long-lived entries are scattered thinly among short-lived ones, that can rise to 28 bytes.
 - **A plain loop that skips the holes can be vectorized,** if it does simple arithmetic on the lists at `at` and begins with `if pool.is_marked(at) { continue }`.
 
 The times below are from four cores of a 2 GHz Xeon with AVX-512. With AVX2 alone, they're up to about a fifth more. To run a benchmark, use `stet build bench/main.stet -o tmp/bench && tmp/bench`.
@@ -79,10 +83,11 @@ bench/main.stet marks and sweeps five lists (two F32s, a u16, a u8 and an Int), 
 **Proved**
 - **A sweep.** Survivors keep their order and their values in every list. The marked entries, and no others, come back once each, in order and with their values. That covers the mask, the shuffles, the swaps, records of lists and the sharing among cores.
 - **Handles.** A new handle finds its own entry, and is the only one that does. Appends and other handles leave it alone, and a sweep moves it with its entry. It says "gone" from the moment that its entry is marked, never before, and ever after, whoever gets its slot.
+- **Separate pools.** A handle finds nothing and marks nothing in a pool that has another number, and equals none of its handles. A pool keeps the number that you gave it, or that `Pool(…)` drew from at least four billion.
 - **Marking.** `mark`, `mark_handle` and `mark_where` mark just the entries that you chose, count the new holes and change nothing else. The count of holes always equals the number of marks.
 - **`append`** puts the new entries after the others, unmarked, and leaves the others as they were.
 - **`sweep_if_due`** sweeps when the holes exceed your share, unless it refuses the lists' sizes, and otherwise changes nothing. The comparison is exact.
-- **Refusals.** `Pool(…)` refuses just those lists that differ in size. So do `append` and a sweep, which also refuse lists that aren't the pool's size. `handle_at` fails just when the table of handles has no room. A call that fails changes nothing.
+- **Refusals.** `Pool(…)` and `Pool.numbered` refuse just those lists that differ in size. So do `append` and a sweep, which also refuse lists that aren't the pool's size. `handle_at` fails just when the table of handles has no room. A call that fails changes nothing.
 - **Handles don't run out early.** `handle_at` succeeds for the first 2^32 - 1 positions, less one for each slot of the table that has worn out. That takes some 4 billion entries a slot, and until then an empty slot stays available.
 - **No crash or hang.** Given a position inside the pool, and enough memory, the calls end without a panic, even with resized lists or another pool's handle. For `mark_where` that also depends on your test, so it's proved just for the one in proved.stet.
 
@@ -91,17 +96,20 @@ The claims are on the calls in dense_pool.stet, and proved.stet has some that sp
 **Where the proofs stop**
 - The calls are proved type by type, here for the records and items in proved.stet, tests/large.stet, the demo and the benchmarks. Those have every type that's shuffled. To have it proved for yours, write a claim on a function of your own that calls the pool. `claim never panics` works there, though it may need `stet prove --thorough`. A program that says `must not panic` can't be released with this package.
 - Which entries `mark_where` marks is proved only if your test changes nothing and uses no port. One that draws random numbers isn't covered.
-- They can't stop you from reordering `lists` yourself, or from using a handle with another pool.
+- They can't stop you from reordering `lists` yourself, from giving two pools one number, or from using a handle with a copy that's older than it.
 - They assume std's claims, and that threads and vector instructions give a plain loop's results.
+- They assume that the draw in `Pool(…)` ends and doesn't panic, and can't say that it's fair. To claim `terminates` of a function that calls it, add `claim cost.wait_time() <= 0s`.
 
 **Only tested**
+- Two calls of `Pool(…)` draw different numbers.
+- A handle takes 16 bytes at most, and `Pool.numbered` needs no grant.
 - `WrongSize` names the right list, and gives its size.
 - `mark_where` asks about each entry once, in order, and marks by the answers even if the test changes something.
 - Empty slots of handles are used before new ones are added.
 - A record with a `where`, or an item of a `shared` type, doesn't build.
 
-The tests also compare the pool with a plain list of rows on generated steps, and the shuffles with a plain loop on every mask of a row. They reach `TooManyHandles` with a table of one or two blocks. test/large.sh takes a million entries of every item type, and then every size up to 520, through the real vector instructions and threads, with and without AVX-512.
+The tests also compare the pool with a plain list of rows on generated steps, and the shuffles with a plain loop on every mask of a row. They try two pools with each other's handles after each generated step. They reach `TooManyHandles` with a table of one or two blocks. test/large.sh takes a million entries of every item type, and then every size up to 520, through the real vector instructions and threads, with and without AVX-512.
 
 **Checked at run time**
 - Passing a position outside the pool, or making a share that's over 100% or out of 0, is a panic.
-- The position that a handle finds is checked to be inside the pool on every call. Only another pool's handle could fail that, and it's reported gone.
+- The position that a handle finds is checked to be inside the pool on every call. Only a handle from a copy, or from another pool with the same number, could fail that, and it's reported gone.

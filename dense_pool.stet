@@ -5,6 +5,8 @@
 
 pub module
 
+import clock { random_id }
+import cost
 import ./handles { HandleTable, Ticket }
 import ./lists as parallel { check_size, common_size, is_joined, is_swept }
 import ./marks { Marks, survivors_fit }
@@ -21,15 +23,24 @@ pub type TooManyHandles = handles.TooManyHandles
 pub type WrongSize = parallel.WrongSize
 
 // Follows one entry as sweeps move it. It can be copied, compared, used as a key and kept in the
-// pool's own lists. The L keeps it from pools of another type, but nothing ties it to one pool, so
-// use it only with the pool that it came from.
-pub type Handle<L> { ticket: Ticket }
+// pool's own lists. The L keeps it from pools of another type, and it's gone in any pool that was
+// made separately. A copy of a pool counts as the same pool, but a handle that's taken after the
+// copy is only good in the one that gave it.
+pub type Handle<L> { pool_number: Int, ticket: Ticket }
 Handle is Equal
 
 // Read and change the items of `lists` in place, but leave adding, removing and reordering them to
 // the pool. A hole's items stay in the lists until it's swept.
-pub type Pool<L: Lists> { pub lists: L, pub max_holes: Share, marks: Marks, handles: HandleTable }
-  claim every pub method { @handles.max_slots == old @handles.max_slots }
+pub type Pool<L: Lists> {
+  pub lists: L,
+  pub max_holes: Share,
+  number: Int,  // Tells this pool's handles from other pools'.
+  marks: Marks,
+  handles: HandleTable,
+}
+  claim every pub method {
+    @number == old @number and @handles.max_slots == old @handles.max_slots
+  }
 
   // A handle stays the pool's own, and once it's gone, it never finds anything again.
   claim every pub method {
@@ -42,27 +53,40 @@ pub type Pool<L: Lists> { pub lists: L, pub max_holes: Share, marks: Marks, hand
   }
 
 // Registers the lists, which all have to be the same size. They may be empty. `sweep_if_due`
-// lets holes build up until they're more than `max_holes` of all the entries.
-pub fn Pool.new(take lists: L, max_holes: Share) -> Pool<L> fails WrongSize {
+// lets holes build up until they're more than `max_holes` of all the entries. It draws a random
+// number, which only serves to tell this pool's handles from other pools'.
+pub fn Pool.new(take lists: L, max_holes: Share) -> Pool<L> fails WrongSize uses Random.bytes {
+  claim never panics
+  claim terminates
+  claim cost.wait_time() <= 0s  // `terminates` needs this of a function that uses a port.
+  claim every size: Size {
+    if lists.has_size(size) { succeeds }
+  }
+
+  claim if succeeds { result.is_new(lists, max_holes) }
+
+  // Two pools get the same number by a chance of at most one in four billion.
+  claim if succeeds {
+    last random_id(choices) returned drawn and choices >= 4_000_000_000 and result.number == drawn
+  }
+
+  // `Random.below` is faster, but repeats its numbers in a caller's tests with generated inputs.
+  Pool.numbered(lists, max_holes, random_id(Int.max_value()))
+}
+
+// Like `Pool(…)`, for a program that has no access to randomness. Give each pool a different
+// number, since two that have the same one mistake each other's handles for their own.
+pub fn Pool.numbered(take lists: L, max_holes: Share, number: Int) -> Pool<L> fails WrongSize {
   claim never panics
   claim terminates
   claim every size: Size {
     if lists.has_size(size) { succeeds }
   }
 
-  claim if succeeds {
-    identical(result.lists, lists)
-      and lists.has_size(result.size())
-      and result.max_holes == max_holes
-      and result.hole_count() == 0
-  }
-
-  claim if succeeds {
-    result.handles.max_slots == (1 << 32) - 1 and result.handles.worn_slots() == 0
-  }
+  claim if succeeds { result.is_new(lists, max_holes) and result.number == number }
 
   marks = Marks(common_size(lists))
-  Pool { lists, max_holes, marks, handles: HandleTable() }
+  Pool { lists, max_holes, number, marks, handles: HandleTable() }
 }
 
 // Returns the size of each list, which counts the holes.
@@ -160,20 +184,22 @@ pub fn Pool.handle_at(edit self, position: Int) -> Handle<L> fails TooManyHandle
 
   claim identical(self, Pool { ..old self, handles: @handles }) and @keeps_handles_of(old self)
 
-  Handle { ticket: @handles.ticket_for(position) }
+  Handle { pool_number: @number, ticket: @handles.ticket_for(position) }
 }
 
 // Returns the position of a handle's entry, which is good until the next sweep. Returns none from
-// the moment that the entry is marked, and ever after.
+// the moment that the entry is marked, and ever after, and for a handle from a separate pool.
 pub fn Pool.find(self, handle: Handle<L>) -> Size? {
   claim never panics
   claim terminates
   claim if result is some(position) { position < @size() and not @is_marked(position) }
   claim if @has_given(handle) { (result is none) == is_gone(@handles, @marks, handle.ticket) }
+  claim if handle.pool_number != @number { result is none }
 
+  if handle.pool_number != @number { return none }
   position = try @handles.find(handle.ticket)
 
-  // Only another pool's handle can lead past the end.
+  // Only a handle from a copy, or from another pool with this number, can lead past the end.
   if position < @size() and not @marks.has(position) { position } else { none }
 }
 
@@ -226,6 +252,16 @@ pub fn Pool.sweep(edit self) -> L fails WrongSize {
   removed
 }
 
+// Whether this pool has just these lists and this share, no holes, and all of its room for handles.
+spec fn Pool.is_new(self, lists: L, max_holes: Share) -> Bool {
+  identical(@lists, lists)
+    and lists.has_size(@size())
+    and @max_holes == max_holes
+    and @hole_count() == 0
+    and @handles.max_slots == (1 << 32) - 1
+    and @handles.worn_slots() == 0
+}
+
 spec fn Pool.differs_only_in_marks(self, before: Pool<L>) -> Bool {
   @size() == before.size() and identical(self, Pool { ..before, marks: @marks })
 }
@@ -242,7 +278,7 @@ pub spec fn Pool.is_swept_from(self, before: Pool<L>, removed: L) -> Bool {
 
 // Whether a handle could have come from this pool. It's true of all that `handle_at` has returned.
 pub spec fn Pool.has_given(self, handle: Handle<L>) -> Bool {
-  is_given(@handles, @marks, handle.ticket)
+  handle.pool_number == @number and is_given(@handles, @marks, handle.ticket)
 }
 
 // Whether each of an earlier pool's handles finds just what it did there.

@@ -82,13 +82,14 @@ test "appended entries go after the others, holes included" {
 
 test "an append changes nothing if its lists or the pool's differ in size" {
   var pool = Pool(fleet(), half)
+  fresh = copy pool
   expect pool.append(Ships { ..fleet(), fuel: [] }) fails WrongSize {
     list: "fuel",
     size: 0,
     expected: 4,
   }
 
-  expect pool == Pool(fleet(), half)
+  expect pool == fresh
 
   pool.lists.name.pop()
   before = copy pool
@@ -152,8 +153,8 @@ test "a handle to a hole reports it gone" {
   expect pool.find(hawk) is none
 }
 
-test "a handle from a longer pool finds nothing past this one's end" {
-  var pool = Pool(fleet(), half), longer = Pool(fleet(), half)
+test "a handle from a longer copy finds nothing past this pool's end" {
+  var pool = Pool(fleet(), half), longer = copy pool
   _ = pool.handle_at(0)
   expect pool.find(longer.handle_at(longer.append(fleet()))) is none
 }

@@ -1,4 +1,5 @@
 // Mistakes that a caller can make, and that a pool has to notice.
+import bytes
 import dense_pool { Handle, Pool, Share }
 
 data Ships { name: List<Text>, fuel: List<u16> }
@@ -55,4 +56,22 @@ test "a copy counts as the same pool, so a handle that was taken before it works
   copied.mark(0)
   _ = copied.sweep()
   expect copied.find(kite) == 1 and original.find(kite) == 2
+}
+
+test "numbered pools are told apart just when their numbers differ" {
+  numbers = [0, 1, 2, -1, 1 << 32, Int.min_value(), Int.max_value()]
+  (first, second) = (each(numbers), each(numbers))
+  var one = Pool.numbered(ships(["Gull", "Hawk"]), quarter, first)
+  var other = Pool.numbered(ships(["Gull", "Hawk"]), quarter, second)
+  (mine, theirs) = (one.handle_at(0), other.handle_at(0))
+  expected = if first == second { some(0) } else { none }
+  expect one.find(mine) == 0 and other.find(theirs) == 0
+  expect one.find(theirs) == expected and other.find(mine) == expected
+  expect (mine == theirs) == (first == second)
+}
+
+test "a handle takes at most 16 bytes" {
+  var pool = Pool(fleet(1), quarter)
+  limit = bytes.memory_size(List.filled(1000, [u8(0); 16])) else panic("bytes can be measured")
+  expect bytes.memory_size(List.filled(1000, pool.handle_at(0))) is some(size) and size <= limit
 }
