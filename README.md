@@ -83,7 +83,7 @@ bench/main.stet marks and sweeps five lists (two F32s, a u16, a u8 and an Int), 
 **Proved**
 - **A sweep.** Survivors keep their order and their values in every list. The marked entries, and no others, come back once each, in order and with their values. That covers the mask, the shuffles, the swaps, records of lists and the sharing among cores.
 - **Handles.** A new handle finds its own entry, and is the only one that does. Appends and other handles leave it alone, and a sweep moves it with its entry. It says "gone" from the moment that its entry is marked, never before, and ever after, whoever gets its slot.
-- **Separate pools.** A handle finds nothing and marks nothing in a pool that has another number, and equals none of its handles. A pool keeps the number that you gave it, or that `Pool(…)` drew from at least four billion.
+- **Separate pools.** A handle finds nothing and changes nothing in a pool that has another number, and equals none of its handles. A pool keeps the number that you gave it, or that `Pool(…)` drew from at least four billion.
 - **Marking.** `mark`, `mark_handle` and `mark_where` mark just the entries that you chose, count the new holes and change nothing else. The count of holes always equals the number of marks.
 - **`append`** puts the new entries after the others, unmarked, and leaves the others as they were.
 - **`sweep_if_due`** sweeps when the holes exceed your share, unless it refuses the lists' sizes, and otherwise changes nothing. The comparison is exact.

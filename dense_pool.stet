@@ -210,6 +210,7 @@ pub fn Pool.mark_handle(edit self, handle: Handle<L>) -> ignorable Bool {
   claim never panics
   claim terminates
   claim result == (found is not none)
+  claim result or identical(self, old self)
   claim @differs_only_in_marks(old self) and @hole_count() == old @hole_count() + Int(result)
   claim every at in 0..@size() { @is_marked(at) == ((old self).is_marked(at) or found == at) }
 

@@ -46,6 +46,34 @@ pub fn stays_gone(take pool: Pool<Ships>, held: Size, take born: Ships) -> Bool
   pool.find(handle) is none and not pool.mark_handle(handle)
 }
 
+// A handle is gone in a pool that has another number, after entries there are marked, added and
+// swept. It changes nothing there, and isn't equal to that pool's handle.
+pub fn is_gone_elsewhere(
+  take ours: Ships,
+  our_number: Int,
+  held: Size,
+  take theirs: Ships,
+  their_number: Int,
+  take born: Ships,
+  dead: Size,
+  chosen: Size,
+) -> ProofOnly<Bool> fails TooManyHandles | WrongSize {
+  require our_number != their_number, held < ours.name.size, dead < theirs.name.size
+  claim if succeeds { result }
+
+  var pool = Pool.numbered(ours, Share.percent(10), our_number)
+  var other = Pool.numbered(theirs, Share.percent(10), their_number)
+  handle = pool.handle_at(held)
+  other.mark_handle(other.handle_at(dead))
+  other.append(born)
+  _ = other.sweep_if_due()
+  is_distinct = chosen >= other.size() or other.handle_at(chosen) != handle
+
+  spec before = other
+  is_gone = other.find(handle) is none and not other.mark_handle(handle)
+  proof_only(is_gone and is_distinct and identical(other, before))
+}
+
 // A pool takes any lists of one size, and no others.
 pub fn refuses_only_uneven_lists(take ships: Ships) -> Bool {
   claim result
@@ -56,8 +84,8 @@ pub fn refuses_only_uneven_lists(take ships: Ships) -> Bool {
   was_even and pool.size() == size
 }
 
-// The first two laws would hold of a pool that refused every call. This one says that ordinary use
-// is never refused.
+// The first three laws would hold of a pool that refused every call. This one says that ordinary
+// use is never refused.
 pub fn is_never_refused(take ships: Ships, held: u32, take born: Ships)
     fails TooManyHandles | WrongSize {
   require held < ships.name.size, held < u32.max_value()
