@@ -1,6 +1,6 @@
 // Mistakes that a caller can make, and that a pool has to notice.
 import bytes
-import dense_pool { Handle, Pool, Share }
+import dense_pool { Handle, Pool, Share, WrongSize }
 
 data Ships { name: List<Text>, fuel: List<u16> }
 
@@ -74,4 +74,26 @@ test "a handle takes at most 16 bytes" {
   var pool = Pool(fleet(1), quarter)
   limit = bytes.memory_size(List.filled(1000, [u8(0); 16])) else panic("bytes can be measured")
   expect bytes.memory_size(List.filled(1000, pool.handle_at(0))) is some(size) and size <= limit
+}
+
+test "sweep_if_due tells me of a ship that I pushed onto an empty pool's lists" {
+  var pool = Pool(ships([]), quarter)
+  pool.lists.name.push("Gull")
+  pool.lists.fuel.push(0)
+  expect pool.sweep_if_due() fails WrongSize { list: "name", size: 1, expected: 0 }
+
+  pool.lists.name.pop()
+  pool.lists.fuel.pop()
+  expect pool.sweep_if_due() is none
+}
+
+test "sweep_if_due tells me of a short list when no sweep is due, and changes nothing" {
+  var pool = Pool(ships(["Gull", "Hawk", "Kite"]), Share.percent(100))
+  pool.mark(0)
+  fuel = pool.lists.fuel.pop() else panic("there are three ships")
+  expect pool.sweep_if_due() fails WrongSize { list: "fuel", size: 2, expected: 3 }
+  expect pool.hole_count() == 1 and pool.lists.name == ["Gull", "Hawk", "Kite"]
+
+  pool.lists.fuel.push(fuel)
+  expect pool.sweep_if_due() is none
 }
