@@ -224,8 +224,8 @@ pub fn Pool.sweep_if_due(edit self) -> L? fails WrongSize {
 
   claim never panics
   claim terminates
-  claim if not is_due { succeeds and result is none and identical(self, old self) }
-  claim if is_due { succeeds == (old @lists).has_size(old @size()) }
+  claim succeeds == (old @lists).has_size(old @size())
+  claim if not is_due and succeeds { result is none and identical(self, old self) }
   claim if is_due and succeeds {
     result is some(removed) and @is_swept_from(old self, removed)
   }

@@ -116,6 +116,24 @@ test "an automatic sweep waits until the holes exceed the share" {
   expect pool.lists.name == ["Kite"] and pool.sweep_if_due() is none
 }
 
+// The claims say when the two calls fail, but not with what.
+test "sweep_if_due refuses what sweep would, with the same error, whether or not it's due" {
+  var pool = Pool(fleet(), half)
+  dead = each(0, 2, 3)
+  pool.mark_where((_, at) => at < dead)
+  pool.lists.name = List.filled(each(0, 3, 4, 5), "Skua")
+  pool.lists.position.y = List.filled(each(0, 3, 4, 5), F32(0))
+  pool.lists.fuel = List.filled(each(0, 3, 4, 5), u8(0))
+  var before = copy pool
+  _ = pool.sweep_if_due() catch wrong {
+    expect pool == before
+    expect before.sweep() fails wrong
+    return
+  }
+
+  expect before.sweep() succeeds
+}
+
 test "new entries dilute the holes, and the share can be changed" {
   var pool = Pool(fleet(), half)
   pool.mark_where((_, position) => position < 3)
