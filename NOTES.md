@@ -5,7 +5,6 @@
 - **A share of what?** It's taken as holes over all entries, holes included. Exactly the share is not "exceeding" it, so a share of 0 sweeps at the first hole, and a share of 100% never sweeps by itself.
 - **Is a marked entry gone before it's swept?** It's taken to be, so that what a handle reports doesn't depend on when the pool chooses to sweep.
 - **Should the pool stop callers from reordering or resizing `lists`?** They're open so that callers can write plain, fast loops. After a sort, or a `swap_remove` and a `push`, handles find the wrong entries and nothing fails. Stopping that means lending only items, which changes every caller.
-- **Should `sweep_if_due` check the sizes even when it isn't due?** Today it doesn't, so a caller who fills an empty pool by pushing to `lists` never gets an error, and none of those entries can be marked. Checking would cost a comparison for each list, and would refuse a list that's only resized for a while.
 - **Should a sweep move the removed items, and not copy them?** Copying briefly doubles the memory that they own. A plain version that moves them made the sweeps of bench/particles.stet take twice as long, so they're copied.
 
 ## Rules that must always hold
@@ -16,6 +15,7 @@
 5. An automatic sweep happens when holes exceed the share that I chose, and only then.
 6. Lists of different sizes are refused when I register, append to or sweep them, and the refusal changes nothing.
 7. No call crashes or hangs if I give it a position inside the pool, and I don't run out of handles before I have billions of entries.
+8. If my lists aren't the pool's size, the next `sweep_if_due` tells me so, and changes nothing.
 
 ## Other rules that a user would notice
 - Removed entries come back in the order that they had in the pool, not the order in which they were marked.

@@ -43,14 +43,14 @@ demo/main.stet is a larger example, a fountain of sparks: `stet build demo/main.
 | `append(entries)` | Adds entries at the end, and returns the position of the first. |
 | `mark(position)`, `mark_handle(handle)` | Marks one entry for removal, which makes it a *hole*. Nothing moves yet. |
 | `mark_where((lists, position) => …)` | Marks every entry that passes a test. This is the fast way to mark. |
-| `sweep_if_due()` | Sweeps if the holes are more than `max_holes` of all entries, and returns the removed entries, or else none. Call it once a step. |
+| `sweep_if_due()` | Sweeps if the holes are more than `max_holes` of all entries, and returns the removed entries, or else none. It checks the lists' sizes either way. Call it once a step. |
 | `sweep()` | Sweeps now, and returns the removed entries. |
 | `handle_at(position)` | Returns a handle to an entry. There's nothing to release. |
 | `find(handle)` | Returns the entry's position, which is good until the next sweep, or none once it has been marked, or if the handle is a separate pool's. |
 | `size()`, `live_count()`, `hole_count()`, `is_marked(position)` | `size()` counts the holes too. |
 
 - **Holes stay in the lists until a sweep.** A loop that mustn't see them, such as drawing, skips those for which `is_marked` is true. `mark_where` runs its test on them too.
-- **Leave adding, removing and reordering to the pool.** If a list has the wrong size, `Pool(…)`, `append` and a sweep fail with `WrongSize`, which names it. No other call checks, not even a `sweep_if_due` that isn't due, and `mark_where` doesn't see items that you pushed yourself. The pool can't tell at all if you sort a list.
+- **Leave adding, removing and reordering to the pool.** If a list has the wrong size, `Pool(…)`, `append`, `sweep` and every `sweep_if_due` fail with `WrongSize`, which names it. No other call checks, and `mark_where` doesn't see items that you pushed yourself. The pool can't tell at all if you sort a list.
 - **A handle is gone in a pool that was made separately,** such as the next level's, and equals none of that pool's handles. Each pool has a number for this, and nothing else depends on it. That has three limits.
   - `Pool(…)` draws the number, so two pools are mistaken for each other by a chance of 1 in 2^63 - 1. If you provide `Random` yourself, it mustn't repeat its draws, as it would if each level began with the same seed.
   - Pools from `Pool.numbered` are always told apart if their numbers differ. Keeping them different is your job.
@@ -87,7 +87,7 @@ bench/main.stet marks and sweeps five lists (two F32s, a u16, a u8 and an Int), 
 - **Marking.** `mark`, `mark_handle` and `mark_where` mark just the entries that you chose, count the new holes and change nothing else. The count of holes always equals the number of marks.
 - **`append`** puts the new entries after the others, unmarked, and leaves the others as they were.
 - **`sweep_if_due`** sweeps when the holes exceed your share, unless it refuses the lists' sizes, and otherwise changes nothing. The comparison is exact.
-- **Refusals.** `Pool(…)` and `Pool.numbered` refuse just those lists that differ in size. So do `append` and a sweep, which also refuse lists that aren't the pool's size. `handle_at` fails just when the table of handles has no room. A call that fails changes nothing.
+- **Refusals.** `Pool(…)` and `Pool.numbered` refuse just those lists that differ in size. So do `append`, `sweep` and `sweep_if_due`, which also refuse lists that aren't the pool's size, whether or not a sweep is due. `handle_at` fails just when the table of handles has no room. A call that fails changes nothing.
 - **Handles don't run out early.** `handle_at` succeeds for the first 2^32 - 1 positions, less one for each slot of the table that has worn out. That takes some 4 billion entries a slot, and until then an empty slot stays available.
 - **No crash or hang.** Given a position inside the pool, and enough memory, the calls end without a panic, even with resized lists or another pool's handle. For `mark_where` that also depends on your test, so it's proved just for the one in proved.stet.
 
@@ -103,7 +103,7 @@ The claims are on the calls in dense_pool.stet, and proved.stet has some that sp
 **Only tested**
 - Two calls of `Pool(…)` draw different numbers.
 - A handle takes 16 bytes at most, and `Pool.numbered` needs no grant.
-- `WrongSize` names the right list, and gives its size.
+- `WrongSize` names the right list, and gives its size. `sweep_if_due` gives the same one as `sweep`.
 - `mark_where` asks about each entry once, in order, and marks by the answers even if the test changes something.
 - Empty slots of handles are used before new ones are added.
 - A record with a `where`, or an item of a `shared` type, doesn't build.

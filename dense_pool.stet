@@ -218,7 +218,8 @@ pub fn Pool.mark_handle(edit self, handle: Handle<L>) -> ignorable Bool {
 }
 
 // Sweeps if the holes exceed `max_holes`, and then returns the removed entries. Call it once a
-// step, at a point where entries may move.
+// step, at a point where entries may move. Even if no sweep is due, it fails as `sweep` does, and
+// changes nothing, if a list was resized.
 pub fn Pool.sweep_if_due(edit self) -> L? fails WrongSize {
   spec is_due = old @hole_count() * old @max_holes.whole > old @size() * old @max_holes.parts
 
@@ -232,6 +233,7 @@ pub fn Pool.sweep_if_due(edit self) -> L? fails WrongSize {
 
   claim if fails { identical(self, old self) }
 
+  check_size(@lists, @size())
   if @max_holes.is_exceeded(@hole_count(), @size()) { @sweep() } else { none }
 }
 
