@@ -1,12 +1,5 @@
 # Notes
 
-## Open questions about the spec
-- **When does an automatic sweep run?** The spec says that the package decides when, but not in which call. A sweep in the middle of marking would move entries under the caller's loop. So marking never sweeps: the caller calls `sweep_if_due` once a step, and the pool decides there.
-- **A share of what?** It's taken as holes over all entries, holes included. Exactly the share is not "exceeding" it, so a share of 0 sweeps at the first hole, and a share of 100% never sweeps by itself.
-- **Is a marked entry gone before it's swept?** It's taken to be, so that what a handle reports doesn't depend on when the pool chooses to sweep.
-- **Should the pool stop callers from reordering or resizing `lists`?** They're open so that callers can write plain, fast loops. After a sort, or a `swap_remove` and a `push`, handles find the wrong entries and nothing fails. Stopping that means lending only items, which changes every caller.
-- **Should a sweep move the removed items, and not copy them?** Copying briefly doubles the memory that they own. A plain version that moves them made the sweeps of bench/particles.stet take twice as long, so they're copied.
-
 ## Rules that must always hold
 1. Survivors keep their order, and each keeps all of its own values, in every list.
 2. Every entry that I mark comes back from a sweep exactly once, with its own values, and no other entry does.
@@ -18,6 +11,11 @@
 8. If my lists aren't the pool's size, the next `sweep_if_due` tells me so, and changes nothing.
 
 ## Other rules that a user would notice
+- An automatic sweep runs only in `sweep_if_due`. Marking never sweeps, since that would move entries under the caller's loop.
+- The share is of all entries, holes included, and exactly the share doesn't exceed it. So a share of 0 sweeps at the first hole, and a share of 100% never sweeps by itself.
+- A marked entry is gone at once, so what a handle reports doesn't depend on when the pool sweeps.
+- `lists` is open, and reordering it is the caller's mistake. After a sort, or a `swap_remove` and a `push`, handles find the wrong entries and nothing fails.
+- Removed items are copied, and large sweeps use threads.
 - Removed entries come back in the order that they had in the pool, not the order in which they were marked.
 - Marking an entry twice is harmless, and counts once. A mark can't be undone.
 - All handles to one entry are equal. A handle to an entry that's already marked reports it gone.
