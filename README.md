@@ -63,11 +63,12 @@ Lists of Bools and of the built-in numbers up to 64 bits are shuffled, eight ite
 - **Survivors are moved, but removed items are copied,** with all that they own. A sweep that removes 1 GB of texts or nested lists needs another 1 GB while it runs. Keep a large item in a `Frozen`, which copies only a pointer.
 - **A large sweep uses several cores,** with a list to each. That starts at about 200,000 entries in four lists of F32s, or fewer in more lists. `STET_CORES=1` keeps it on one. Since it may use threads, a native program gets Stet's full runtime, which adds 1 MB and allocates a little more slowly. For the same reason, an item can't hold a `shared` type that isn't locked.
 - **Handles are cheap.** One takes 16 bytes, and a sweep updates them 64 entries at a time. Apart from your lists, a pool takes a byte an entry, and about a byte more once it has handles. If long-lived entries are scattered thinly among short-lived ones, that can rise to 28 bytes.
+- **`Pool(…)` asks the system for its number,** which takes about 0.4 microseconds. `Pool.numbered` doesn't.
 - **A plain loop that skips the holes can be vectorized,** if it does simple arithmetic on the lists at `at` and begins with `if pool.is_marked(at) { continue }`.
 
 The times below are from four cores of a 2 GHz Xeon with AVX-512. With AVX2 alone, they're up to about a fifth more. To run a benchmark, use `stet build bench/main.stet -o tmp/bench && tmp/bench`.
 
-bench/particles.stet runs 5,000 steps of a game with 200,000 particles in eleven lists, in 2.2 s. It then runs 300 steps of a million that all have handles, in 0.8 s and 82 MB. Half of that time is the caller's own walk over the lists. bench/unusual.stet times a tiny pool, texts and scattered handles.
+bench/particles.stet runs 5,000 steps of a game with 200,000 particles in eleven lists, in 2.2 s. It then runs 300 steps of a million that all have handles, in 0.8 s and 90 MB. Half of that time is the caller's own walk over the lists. bench/unusual.stet times a tiny pool, texts and scattered handles.
 
 bench/main.stet marks and sweeps five lists (two F32s, a u16, a u8 and an Int), and compares that with a `retain` on each. These are microseconds.
 
