@@ -90,7 +90,7 @@ bench/main.stet marks and sweeps five lists (two F32s, a u16, a u8 and an Int), 
 - **`sweep_if_due`** sweeps when the holes exceed your share, unless it refuses the lists' sizes, and otherwise changes nothing. The comparison is exact.
 - **Refusals.** `Pool(…)` and `Pool.numbered` refuse just those lists that differ in size. So do `append`, `sweep` and `sweep_if_due`, which also refuse lists that aren't the pool's size, whether or not a sweep is due. `handle_at` fails just when the table of handles has no room. A call that fails changes nothing.
 - **Handles don't run out early.** `handle_at` succeeds for the first 2^32 - 1 positions, less one for each slot of the table that has worn out. That takes some 4 billion entries a slot, and until then an empty slot stays available.
-- **No crash or hang.** Given a position inside the pool, and enough memory, the calls end without a panic, even with resized lists or another pool's handle. For `mark_where` that also depends on your test, so it's proved just for the one in proved.stet.
+- **No crash or hang.** Given a position inside the pool, and enough memory, the calls end without a panic, even with resized lists or another pool's handle. For `mark_where` that also depends on your test, so it's proved just for the one in proved.stet. `Pool(…)` is one draw and then `Pool.numbered`, and only that second part is proved to end.
 
 The claims are on the calls in dense_pool.stet, and proved.stet has some that span several calls. `stet prove --list-claims` lists them.
 
@@ -99,7 +99,7 @@ The claims are on the calls in dense_pool.stet, and proved.stet has some that sp
 - Which entries `mark_where` marks is proved only if your test changes nothing and uses no port. One that draws random numbers isn't covered.
 - They can't stop you from reordering `lists` yourself, from giving two pools one number, or from using a handle with a copy that's older than it.
 - They assume std's claims, and that threads and vector instructions give a plain loop's results.
-- They assume that the draw in `Pool(…)` ends and doesn't panic, and can't say that it's fair. To claim `terminates` of a function that calls it, add `claim cost.wait_time() <= 0s`.
+- They assume that the draw in `Pool(…)` ends and doesn't panic, and can't say that it's fair. To claim `terminates` of a function of yours that makes a pool, use `Pool.numbered`.
 
 **Only tested**
 - Two calls of `Pool(…)` draw different numbers.

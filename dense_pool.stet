@@ -6,7 +6,6 @@
 pub module
 
 import clock { random_id }
-import cost
 import ./handles { HandleTable, Ticket }
 import ./lists as parallel { check_size, common_size, is_joined, is_swept }
 import ./marks { Marks, survivors_fit }
@@ -56,9 +55,9 @@ pub type Pool<L: Lists> {
 // lets holes build up until they're more than `max_holes` of all the entries. It draws a random
 // number, which only serves to tell this pool's handles from other pools'.
 pub fn Pool.new(take lists: L, max_holes: Share) -> Pool<L> fails WrongSize uses Random.bytes {
+  // It ends if the draw does, since the rest is `Pool.numbered`, which is proved to. Keep any other
+  // work there.
   claim never panics
-  claim terminates
-  claim cost.wait_time() <= 0s  // `terminates` needs this of a function that uses a port.
   claim every size: Size {
     if lists.has_size(size) { succeeds }
   }
