@@ -8,10 +8,13 @@
 5. An automatic sweep happens when holes exceed the share that I chose, and only then.
 6. Lists of different sizes are refused when I register, append to or sweep them, and the refusal changes nothing.
 7. No call crashes or hangs if I give it a position inside the pool, and I don't run out of handles before I have billions of entries.
-8. If my lists aren't the pool's size, the next `sweep_if_due` tells me so, and changes nothing.
+8. If my lists aren't the pool's size, the next `sweep_if_due`, in either form, tells me so, and changes nothing.
+9. After I apply a report, each outside item is still beside its own entry, and each link leads to the same entry as before, or is lost because that entry was removed.
+10. A report gives back exactly the handles that I took to the entries that its sweep removed, once each.
+11. No use of a report crashes or hangs, and a refusal changes nothing.
 
 ## Other rules that a user would notice
-- An automatic sweep runs only in `sweep_if_due`. Marking never sweeps, since that would move entries under the caller's loop.
+- An automatic sweep runs only in `sweep_if_due` and `sweep_if_due_with_report`. Marking never sweeps, since that would move entries under the caller's loop.
 - The share is of all entries, holes included, and exactly the share doesn't exceed it. So a share of 0 sweeps at the first hole, and a share of 100% never sweeps by itself.
 - A marked entry is gone at once, so what a handle reports doesn't depend on when the pool sweeps.
 - `lists` is open, and reordering it is the caller's mistake. After a sort, or a `swap_remove` and a `push`, handles find the wrong entries and nothing fails.
@@ -25,3 +28,11 @@
 - Every field of the record is swept, unless the caller's own `is Lists` line says to `skip` it.
 - A record of lists can't have a `where`, since a sweep changes its lists one at a time. A program that sweeps one doesn't build.
 - A sweep doesn't give the lists' spare memory back, since new entries usually need it.
+- A sweep with a report sweeps or refuses exactly when the plain form would. Only a sweep gives a report, even one with no holes.
+- A report stays true of its own sweep, whatever happens to the pool, and can be used any number of times.
+- A report finds where any old position went in constant time, and refuses a position that wasn't in the pool.
+- A report refuses outside lists that aren't the size that the pool was before its sweep.
+- A lost value that was a position before the sweep is refused before any link is looked at, so even if there are no links. Otherwise the first link that's neither lost nor such a position is refused.
+- The indices that `relink` returns are ascending, and leave out links that were lost already.
+- A handle counts as taken once `handle_at` has returned it, even if its entry was already marked or I didn't keep it. One that was taken before a pool was copied is in the reports of both copies.
+- A plain sweep's dead handles aren't saved for a later report.
