@@ -10,6 +10,8 @@ import ./handles { HandleTable, Ticket }
 import ./lists as parallel { check_size, common_size, is_joined, is_swept }
 import ./marks { Marks, survivors_fit }
 import ./mask { Mask }
+import ./moves { Moves }
+import ./report
 import ./share
 import ./threads { squeeze_all }
 
@@ -17,6 +19,9 @@ import ./threads { squeeze_all }
 // records. There's nothing to declare.
 pub trait Lists = parallel.Lists
 
+pub type Fate = moves.Fate
+pub type NoSuchPosition = moves.NoSuchPosition
+pub type Report<L> = report.Report<L>
 pub type Share = share.Share
 pub type TooManyHandles = handles.TooManyHandles
 pub type WrongSize = parallel.WrongSize
@@ -233,8 +238,16 @@ pub fn Pool.sweep_if_due(edit self) -> L? fails WrongSize {
   claim if fails { identical(self, old self) }
 
   check_size(@lists, @size())
-  if @max_holes.is_exceeded(@hole_count(), @size()) { @sweep() } else { none }
+  if @is_sweep_due() { @sweep() } else { none }
 }
+
+// Like `sweep_if_due`, but a sweep also returns its report.
+pub fn Pool.sweep_if_due_with_report(edit self) -> (L, Report<L>)? fails WrongSize {
+  check_size(@lists, @size())
+  if @is_sweep_due() { @sweep_with_report() } else { none }
+}
+
+fn Pool.is_sweep_due(self) -> Bool { @max_holes.is_exceeded(@hole_count(), @size()) }
 
 // Closes every hole now, and returns the removed entries in the order that they had. It fails, and
 // changes nothing, if a list was resized behind the pool's back.
@@ -245,7 +258,19 @@ pub fn Pool.sweep(edit self) -> L fails WrongSize {
   claim if succeeds { @is_swept_from(old self, result) } else { identical(self, old self) }
 
   check_size(@lists, @size())
-  mask = Mask(@marks)
+  @close_holes(Mask(@marks))
+}
+
+// Like `sweep`, but it also returns a report, by which your own lists, links and handles can
+// follow.
+pub fn Pool.sweep_with_report(edit self) -> (L, Report<L>) fails WrongSize {
+  check_size(@lists, @size())
+  moved = Moves(Mask(@marks))
+  removed = @close_holes(moved.mask)
+  (removed, Report(moved))
+}
+
+fn Pool.close_holes(edit self, mask: Mask) -> L {
   removed = squeeze_all(edit @lists, mask)
   prove (old @lists).joins_splits(@marks, @lists, removed)
   proof survivors_fit(@marks)

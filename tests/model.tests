@@ -1,5 +1,5 @@
 // Compares a pool, as a user sees it, with a plain list of rows that's written from the spec.
-import dense_pool { Handle, Pool, Share }
+import dense_pool { Handle, NoSuchPosition, Pool, Report, Share }
 import random
 
 data Columns {
@@ -40,6 +40,8 @@ type Step =
   | rewrite(u16, u8)
   | sweep_if_due
   | sweep
+  | sweep_if_due_with_report
+  | sweep_with_report
 
 fn World.position_of(self, id: Int) -> Int? {
   @rows.find_where(row => row.id == id and not row.is_marked)
@@ -62,6 +64,27 @@ fn World.sweep_rows(edit self) -> Columns {
   removed = @rows.filter(row => row.is_marked)
   @rows.retain(row => not row.is_marked)
   columns_of(removed)
+}
+
+fn World.is_due(self) -> Bool {
+  @rows.count(row => row.is_marked) * 100 > @rows.size * @percent
+}
+
+// Sweeps the model, and compares what that did with what the pool's sweep returned.
+fn World.follow_report(edit self, swept: (Columns, Report<Columns>)) {
+  (removed, report) = swept
+  before = copy @rows
+  expect removed == @sweep_rows()
+  expect (report.size_before(), report.size_after()) == (before.size, @rows.size)
+  expect report.removed_positions().map(at => before[at].id) == removed.id
+  for position, row in before {
+    match report.fate(position) {
+      :kept(at) => expect @rows[at].id == row.id
+      :removed(place) => expect removed.id[place] == row.id
+    }
+  }
+
+  expect report.fate(before.size) fails NoSuchPosition { .. }
 }
 
 fn World.take_step(edit self, step: Step) {
@@ -100,11 +123,15 @@ fn World.take_step(edit self, step: Step) {
       @pool.lists.is_odd[position] = value % 2 == 1
       @pool.lists.name[position] = "{value}"
     }
-    :sweep_if_due => {
-      is_due = @rows.count(row => row.is_marked) * 100 > @rows.size * @percent
-      expect @pool.sweep_if_due() == if is_due { some(@sweep_rows()) } else { none }
-    }
+    :sweep_if_due => expect @pool.sweep_if_due()
+      == if @is_due() { some(@sweep_rows()) } else { none }
     :sweep => expect @pool.sweep() == @sweep_rows()
+    :sweep_if_due_with_report => {
+      swept = @pool.sweep_if_due_with_report()
+      expect (swept is not none) == @is_due()
+      if swept is some(both) { @follow_report(both) }
+    }
+    :sweep_with_report => @follow_report(@pool.sweep_with_report())
   }
 
   @expect_agreement()
@@ -132,12 +159,13 @@ test "a pool agrees with a plain list of rows" (percent: Percent, steps: Steps) 
 // Generated steps seldom go on for long enough to reuse a slot several times.
 test "it still agrees after many rounds of births, handles and deaths" {
   var world = new_world(20), rng = random.new(1)
+  sweep: Step = each(:sweep_if_due, :sweep_if_due_with_report)
   for _ in 0..30 {
     world.take_step(:append(u8(rng.below(70))))
     for _ in 0..6 { world.take_step(:hold(u16(rng.below(1000)))) }
     world.take_step(:mark_held(u16(rng.below(1000))))
     world.take_step(:mark_multiples(u8(rng.below(16))))
-    world.take_step(:sweep_if_due)
+    world.take_step(sweep)
   }
 }
 
