@@ -7,6 +7,7 @@ pub module
 
 import clock { random_id }
 import ./handles { HandleTable, Ticket }
+import ./links
 import ./lists as parallel { check_size, common_size, is_joined, is_swept }
 import ./marks { Marks, survivors_fit }
 import ./mask { Mask }
@@ -19,7 +20,12 @@ import ./threads { squeeze_all }
 // records. There's nothing to declare.
 pub trait Lists = parallel.Lists
 
+// What a report can rewrite as a link: an Int or a u32.
+pub trait Link = links.Link
+
+pub type BadLink = links.BadLink
 pub type Fate = moves.Fate
+pub type LostIsPosition = links.LostIsPosition
 pub type NoSuchPosition = moves.NoSuchPosition
 pub type Report<L> = report.Report<L>
 pub type Share = share.Share

@@ -42,15 +42,18 @@ pub simd fn Moves.new(take mask: Mask) -> Moves {
   Moves { mask, earlier_holes, removed }
 }
 
+// Whether this was a position in the pool.
+pub inline fn Moves.had(self, position: Int) -> Bool { 0 <= position < @mask.size }
+
 pub inline fn Moves.holes_before(self, position: Int) -> Size {
-  require 0 <= position < @mask.size
+  require @had(position)
 
   index = position / word_bits
   @earlier_holes[index] + rank(@mask.words[index], position % word_bits)
 }
 
 pub fn Moves.fate(self, position: Int) -> Fate fails NoSuchPosition {
-  if not (0 <= position < @mask.size) { fail NoSuchPosition { position, size: @mask.size } }
+  if not @had(position) { fail NoSuchPosition { position, size: @mask.size } }
   holes = @holes_before(position)
   if @mask.has(position) { :removed(holes) } else { :kept(position - holes) }
 }

@@ -1,5 +1,8 @@
 // Lets what a caller keeps outside a pool follow a sweep.
+import ./links as linking { BadLink, Link, LostIsPosition }
+import ./lists { Lists, WrongSize, check_size }
 import ./moves { Fate, Moves, NoSuchPosition }
+import ./threads { squeeze_all }
 
 // What one sweep did. It shares nothing with its pool, so it stays true whatever happens there, and
 // using it doesn't change it.
@@ -16,3 +19,18 @@ pub fn Report.removed_positions(self) -> [Size] { @moves.removed }
 
 // Returns where the entry at an old position went, in constant time.
 pub fn Report.fate(self, position: Int) -> Fate fails NoSuchPosition { @moves.fate(position) }
+
+// Sweeps lists that weren't registered just as if they had been, and returns the removed items. It
+// fails, and changes nothing, if one isn't the size that the pool was before the sweep.
+pub fn Report.squeeze<L, Outside: Lists>(self, edit lists: Outside) -> Outside fails WrongSize {
+  check_size(lists, @size_before())
+  squeeze_all(edit lists, @moves.mask)
+}
+
+// Rewrites links, which are positions from before the sweep or else `lost`. One that led to a
+// removed entry becomes `lost`, and the result has the indices of those, in ascending order. It
+// fails, and changes nothing, if `lost` was itself a position, or if a link is neither.
+pub fn Report.relink<L, T: Link>(self, edit links: [T], lost: T) -> List<Size>
+    fails LostIsPosition | BadLink {
+  linking.relink(edit links, lost, @moves)
+}

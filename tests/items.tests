@@ -62,3 +62,11 @@ test "items of unusual types are swept like any others" {
   expect sweep_thirds(edit pool) == oddities(ids.filter(id => id % 3 == 0))
   expect pool.lists == oddities(ids.filter(id => id % 3 != 0))
 }
+
+test "a report squeezes them too, though its own pool holds something else" {
+  ids = List.filled_by(300, id => id)
+  var pool = Pool(ids, Share.percent(0)), outside = oddities(ids)
+  pool.mark_where((_, position) => position % 3 == 0)
+  (removed, report) = pool.sweep_with_report()
+  expect report.squeeze(edit outside) == oddities(removed) and outside == oddities(pool.lists)
+}

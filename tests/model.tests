@@ -85,6 +85,16 @@ fn World.follow_report(edit self, swept: (Columns, Report<Columns>)) {
   }
 
   expect report.fate(before.size) fails NoSuchPosition { .. }
+
+  var outside = columns_of(before)
+  expect report.squeeze(edit outside) == removed and outside == columns_of(@rows)
+
+  // There's a link to each entry, in reverse order.
+  targets = before.reversed()
+  var links = List.filled_by(before.size, n => before.size - 1 - n)
+  expect report.relink(edit links, -1).map(index => targets[index])
+    == targets.filter(row => row.is_marked)
+  expect links == targets.map(row => @position_of(row.id) else -1)
 }
 
 fn World.take_step(edit self, step: Step) {

@@ -1,5 +1,5 @@
 // A sweep's report, as a user sees it.
-import dense_pool { NoSuchPosition, Pool, Report, Share, WrongSize }
+import dense_pool { BadLink, LostIsPosition, NoSuchPosition, Pool, Report, Share, WrongSize }
 
 data Ships { name: List<Text>, escorts: List<Int> }
 
@@ -67,4 +67,91 @@ test "both forms refuse a resized list as the plain ones do, whether or not a sw
   expect pool.sweep_with_report() fails expected
   expect pool.sweep_if_due_with_report() fails expected
   expect pool.hole_count() == dead and pool.lists.name == five_ships().lists.name
+}
+
+type Color = red | green | blue | gray | pink
+data Looks { color: List<Color>, weight: List<u16> }
+
+fn five_looks() -> Looks {
+  Looks { color: Color.all.list(), weight: [10, 20, 30, 40, 50] }
+}
+
+test "a report squeezes outside lists, and refuses them once they're too short" {
+  (_, report) = without_hawk_and_tern()
+  var looks = five_looks()
+  expect report.squeeze(edit looks) == Looks { color: [:green, :gray], weight: [20, 40] }
+  squeezed = Looks { color: [:red, :blue, :pink], weight: [10, 30, 50] }
+  expect looks == squeezed
+  expect report.squeeze(edit looks) fails WrongSize { list: "color", size: 3, expected: 5 }
+  expect looks == squeezed
+}
+
+test "one outside list of the wrong size leaves them all as they were" {
+  (_, report) = without_hawk_and_tern()
+  size = each(4, 0, 6)
+  before = Looks { ..five_looks(), weight: List.filled(size, u16(10)) }
+  var looks = copy before
+  expect report.squeeze(edit looks) fails WrongSize { list: "weight", size, expected: 5 }
+  expect looks == before
+}
+
+test "links follow their entries, and those that are newly lost are listed" {
+  (_, report) = without_hawk_and_tern()
+  var links: List<Int> = [4, 1, -1, 0, 3, 4, 2]
+  expect report.relink(edit links, -1) == [1, 4] and links == [2, -1, -1, 0, -1, 2, 1]
+
+  lost: u32 = 4_294_967_295
+  var narrow: List<u32> = [4, 1, lost, 0, 3, 4, 2]
+  expect report.relink(edit narrow, lost) == [1, 4] and narrow == [2, lost, lost, 0, lost, 2, 1]
+
+  var empty = List<Int>()
+  expect report.relink(edit empty, -1).is_empty()
+}
+
+test "the first link that's neither lost nor a position is refused, and none is changed" {
+  (_, report) = without_hawk_and_tern()
+  var links: List<Int> = [4, 1, 5, -2]
+  expect report.relink(edit links, -1) fails BadLink { index: 2, value: 5 }
+  expect links == [4, 1, 5, -2]
+  expect "{BadLink { index: 2, value: 5 }}"
+    == "link 2 is 5, which is neither lost nor a position that was in the pool"
+}
+
+test "the lost value can be anything but a position from before the sweep" {
+  (_, report) = without_hawk_and_tern()
+  var links: List<Int> = [4, 1]
+  expect report.relink(edit links, 4) fails LostIsPosition { lost: 4 }
+  expect links == [4, 1]
+  expect report.relink(edit links, 5) == [1] and links == [2, 5]
+  expect "{LostIsPosition { lost: 4 }}"
+    == "4 can't mean a lost link, since it was a position in the pool"
+}
+
+test "a bad lost value is refused ahead of a bad link, and even if there are no links" {
+  (_, report) = without_hawk_and_tern()
+  var links = List.filled(each(0, 1), 99)
+  expect report.relink(edit links, 0) fails LostIsPosition { lost: 0 }
+}
+
+test "links and lost values can be at the ends of their type" {
+  (_, report) = without_hawk_and_tern()
+  lost = each(Int.min_value(), Int.max_value())
+  var links: List<Int> = [lost, 3, 4]
+  expect report.relink(edit links, ~lost) fails BadLink { index: 0, value: lost }
+  expect report.relink(edit links, lost) == [1] and links == [lost, lost, 2]
+}
+
+test "an empty pool had no positions, so even 0 can mean lost" {
+  var pool = Pool(fleet(0), quarter), links: List<u32> = [0, 0]
+  (_, report) = pool.sweep_with_report()
+  expect report.relink(edit links, 0).is_empty() and links == [0, 0]
+  expect report.relink(edit links, 1) fails BadLink { index: 0, value: 0 }
+}
+
+test "a report can rewrite one of its own pool's lists" {
+  var pool = five_ships()
+  pool.mark(1)
+  (removed, report) = pool.sweep_with_report()
+  expect report.relink(edit pool.lists.escorts, -1) == [1]
+  expect pool.lists.escorts == [-1, -1, 1, 1] and removed.escorts == [0]
 }
