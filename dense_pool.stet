@@ -24,6 +24,7 @@ pub trait Lists = parallel.Lists
 pub trait Link = links.Link
 
 pub type BadLink = links.BadLink
+pub type DeadHandle<L> = report.DeadHandle<L>
 pub type Fate = moves.Fate
 pub type LostIsPosition = links.LostIsPosition
 pub type NoSuchPosition = moves.NoSuchPosition
@@ -272,8 +273,13 @@ pub fn Pool.sweep(edit self) -> L fails WrongSize {
 pub fn Pool.sweep_with_report(edit self) -> (L, Report<L>) fails WrongSize {
   check_size(@lists, @size())
   moved = Moves(Mask(@marks))
+  dead = @handles.dead_tickets(moved).map(each => DeadHandle<L> {
+    handle: Handle { pool_number: @number, ticket: each.ticket },
+    place: each.place,
+  })
+
   removed = @close_holes(moved.mask)
-  (removed, Report(moved))
+  (removed, Report(moved, dead))
 }
 
 fn Pool.close_holes(edit self, mask: Mask) -> L {

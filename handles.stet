@@ -8,6 +8,7 @@ import cpu/simd512
 import ./bits { counts_all_ones, deposit, ones_below, ones_grow, rank, select }
 import ./marks { Marks, counts_all_holes, counts_grow, places_below }
 import ./mask { Mask, word_bits }
+import ./moves { Moves }
 
 part proofs/handles
 
@@ -16,7 +17,7 @@ const all_lanes = u64.max_value()
 const row_size = 32
 
 // Tells a slot's present block from its earlier ones. It never wraps, since a slot that reaches the
-// last generation isn't used again. That loses 20 bytes in 2^32 entries.
+// last generation isn't used again. That loses 28 bytes in 2^32 entries.
 type Generation = u32 where it <= last_generation
 const last_generation = (1 << 26) - 1
 
@@ -33,10 +34,21 @@ type Block { present: u64, start: Size, generation: Generation }
 
 fn Block.end(self) -> Int { @start + @present.count_ones() }
 
+fn Block.ticket(self, slot: u32, lane: Lane64) -> Ticket {
+  Ticket { slot, stamp: @generation * word_bits + u32(lane) }
+}
+
+// The ticket of an entry that a sweep removes, and the entry's place among the removed ones.
+pub data DeadTicket { ticket: Ticket, place: Size }
+
 // Blocks are only added when a handle is asked for, so a pool that has none pays nothing for them.
 pub type HandleTable {
   slots: List<Block> = [],
   vacant: List<u32> = [],
+
+  // For each slot, the lanes whose tickets were given out. Only a report reads them, so they're
+  // kept out of the blocks, which `find` and every sweep have to load.
+  taken: List<u64> = [],
 
   // The slots that are in use, in order of position. Their blocks cover `0..covered`, with no gaps.
   // That may go past the pool's end, and the spare lanes are for the next entries to be appended.
@@ -110,7 +122,8 @@ pub inline fn HandleTable.ticket_for(edit self, position: Size) -> Ticket fails 
   lane = if block.present == all_lanes { offset } else { select(block.present, offset) }
   proof full_word_counts(offset)
   proof one_lane_has_it(self, index, lane)
-  Ticket { slot, stamp: block.generation * word_bits + u32(lane) }
+  @taken[slot] |= u64(1) << lane
+  block.ticket(slot, lane)
 }
 
 fn HandleTable.spare_slots(self) -> Int { @vacant.size + @max_slots - @slots.size }
@@ -120,20 +133,22 @@ fn HandleTable.add_block(edit self) {
   claim @covered == old @covered + word_bits and @keeps_tickets_of(old self)
   claim @spare_slots() == old @spare_slots() - 1
 
-  slot = @vacant.pop() else add_slot(edit @slots)
+  slot = @vacant.pop() else add_slot(edit @slots, edit @taken)
   spec (slots, order, directory, covered) = (@slots, @order, @directory, @covered)
   generation = @slots[slot].generation + 1
   @slots[slot] = Block { present: all_lanes, start: @covered, generation }
+  @taken[slot] = 0
   @directory.push(u32(@order.size))  // A full block has exactly one 64th position.
   @order.push(slot)
   @covered += word_bits
   proof block_is_added(slots, order, directory, covered, slot, @slots[slot])
 }
 
-fn add_slot(edit slots: List<Block>) -> u32 {
+fn add_slot(edit slots: List<Block>, edit taken: List<u64>) -> u32 {
   proved require slots.size < max_blocks
 
   slots.push(Block { present: 0, start: 0, generation: 0 })
+  taken.push(0)
   u32(slots.size - 1)
 }
 
@@ -148,6 +163,27 @@ pub fn HandleTable.find(self, ticket: Ticket) -> Int? {
   } else {
     none
   }
+}
+
+// Returns the tickets that were given out for the entries that a sweep is about to remove, in
+// order.
+pub simd fn HandleTable.dead_tickets(self, moves: Moves) -> List<DeadTicket> {
+  var dead = List<DeadTicket>()
+  for slot in @order {
+    block = @slots[slot]
+    holes = moves.mask.word_from(block.start)
+    if holes == 0 or (@taken[slot] & block.present) == 0 { continue }
+
+    var lanes = deposit(holes, block.present) & @taken[slot]
+    while lanes != 0 {
+      lane = masks.first_set_bit(lanes)
+      place = moves.holes_before(block.start + rank(block.present, lane))
+      dead.push(DeadTicket { ticket: block.ticket(slot, lane), place })
+      lanes = masks.clear_first_set_bit(lanes)
+    }
+  }
+
+  dead
 }
 
 // Follows a sweep: drops the lanes of the marked entries, moves each block to its new start, and

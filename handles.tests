@@ -72,16 +72,18 @@ test "tickets agree with a plain list of them" (deaths: Rounds, seed: u32) {
       plain[position] = ticket
     }
 
-    var marks = Marks(plain.size), survivors = List<Ticket?>()
+    var marks = Marks(plain.size), survivors = List<Ticket?>(), dead = List<DeadTicket>()
     for position, held in plain {
       if rng.below(8) >= density {
         survivors.push(held)
       } else {
+        if held is some(ticket) { dead.push(DeadTicket { ticket, place: marks.holes }) }
         _ = marks.add(position)
-        if held is some(ticket) { gone.push(ticket) }
       }
     }
 
+    expect table.dead_tickets(Moves(Mask(marks))) == dead
+    gone.extend(dead.map(each => each.ticket))
     table.follow_sweep(Mask(marks))
     plain = survivors
     expect gone.all(ticket => table.find(ticket) is none)

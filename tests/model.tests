@@ -1,5 +1,5 @@
 // Compares a pool, as a user sees it, with a plain list of rows that's written from the spec.
-import dense_pool { Handle, NoSuchPosition, Pool, Report, Share }
+import dense_pool { DeadHandle, Handle, NoSuchPosition, Pool, Report, Share }
 import random
 
 data Columns {
@@ -85,6 +85,15 @@ fn World.follow_report(edit self, swept: (Columns, Report<Columns>)) {
   }
 
   expect report.fate(before.size) fails NoSuchPosition { .. }
+
+  var dead = List<DeadHandle<Columns>>()
+  for place, id in removed.id {
+    for handle, held_id in @held {
+      if held_id == id { dead.push(DeadHandle { handle, place }) }
+    }
+  }
+
+  expect report.dead_handles() == dead
 
   var outside = columns_of(before)
   expect report.squeeze(edit outside) == removed and outside == columns_of(@rows)

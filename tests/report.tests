@@ -1,5 +1,7 @@
 // A sweep's report, as a user sees it.
-import dense_pool { BadLink, LostIsPosition, NoSuchPosition, Pool, Report, Share, WrongSize }
+import dense_pool {
+  BadLink, Handle, LostIsPosition, NoSuchPosition, Pool, Report, Share, WrongSize,
+}
 
 data Ships { name: List<Text>, escorts: List<Int> }
 
@@ -24,7 +26,7 @@ test "a report says where each position went" {
   (removed, report) = without_hawk_and_tern()
   expect removed.name == ["Hawk", "Tern"]
   expect (report.size_before(), report.size_after()) == (5, 3)
-  expect report.removed_positions() == [1, 3]
+  expect report.removed_positions() == [1, 3] and report.dead_handles().is_empty()
   expect List.filled_by(5, at => report.fate(at))
     == [:kept(0), :removed(0), :kept(1), :removed(1), :kept(2)]
 }
@@ -154,4 +156,49 @@ test "a report can rewrite one of its own pool's lists" {
   (removed, report) = pool.sweep_with_report()
   expect report.relink(edit pool.lists.escorts, -1) == [1]
   expect pool.lists.escorts == [-1, -1, 1, 1] and removed.escorts == [0]
+}
+
+fn sweep_for_dead(edit pool: Pool<Ships>) -> List<(Handle<Ships>, Int)> {
+  (_, report) = pool.sweep_with_report()
+  report.dead_handles().map(dead => (dead.handle, Int(dead.place)))
+}
+
+test "a report gives each handle that was taken to a removed entry, once, and no others" {
+  var pool = five_ships()
+  (hawk, again, wren) = (pool.handle_at(1), pool.handle_at(1), pool.handle_at(4))
+  for at in [0, 1, 3] { pool.mark(at) }
+  tern = pool.handle_at(3)
+  expect sweep_for_dead(edit pool) == [(hawk, 1), (tern, 2)] and again == hawk
+  expect pool.find(wren) == 1
+
+  pool.mark(0)
+  pool.mark(1)
+  expect sweep_for_dead(edit pool) == [(wren, 1)]
+
+  pool.append(fleet(200))
+  held = pool.handle_at(70)
+  pool.mark_where((_, _) => true)
+  expect sweep_for_dead(edit pool) == [(held, 70)]
+}
+
+test "handles that a plain sweep killed aren't reported, even when their slots are reused" {
+  var pool = Pool(fleet(128), quarter)
+  for at in 0..128 { pool.mark_handle(pool.handle_at(at)) }
+  _ = pool.sweep()
+
+  pool.append(fleet(128))
+  held = pool.handle_at(100)
+  pool.mark_where((_, _) => true)
+  expect sweep_for_dead(edit pool) == [(held, 100)]
+}
+
+test "a handle that was taken before a copy is reported by both pools, and a later one by its own" {
+  var original = five_ships()
+  hawk = original.handle_at(1)
+  var copied = copy original
+  tern = copied.handle_at(3)
+  original.mark_where((_, _) => true)
+  copied.mark_where((_, _) => true)
+  expect sweep_for_dead(edit original) == [(hawk, 1)]
+  expect sweep_for_dead(edit copied) == [(hawk, 1), (tern, 3)]
 }
