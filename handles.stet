@@ -168,22 +168,33 @@ pub fn HandleTable.find(self, ticket: Ticket) -> Int? {
 // Returns the tickets that were given out for the entries that a sweep is about to remove, in
 // order.
 pub simd fn HandleTable.dead_tickets(self, moves: Moves) -> List<DeadTicket> {
+  simd512.enable()
   var dead = List<DeadTicket>()
-  for slot in @order {
-    block = @slots[slot]
-    holes = moves.mask.word_from(block.start)
-    if holes == 0 or (@taken[slot] & block.present) == 0 { continue }
-
-    var lanes = deposit(holes, block.present) & @taken[slot]
-    while lanes != 0 {
-      lane = masks.first_set_bit(lanes)
-      place = moves.holes_before(block.start + rank(block.present, lane))
-      dead.push(DeadTicket { ticket: block.ticket(slot, lane), place })
-      lanes = masks.clear_first_set_bit(lanes)
+  for row_number in 0..@order.size.ceil_div(row_size) {
+    row = @order[row_number * row_size..].first_items(row_size)
+    dropped = hole_lanes(@slots, row, moves.mask)
+    for k, slot in row {
+      push_dead(edit dead, slot, @slots[slot], dropped[k] & @taken[slot], moves)
     }
   }
 
   dead
+}
+
+inline fn push_dead(
+  edit dead: List<DeadTicket>,
+  slot: u32,
+  block: Block,
+  lanes: u64,
+  moves: Moves,
+) {
+  var left = lanes
+  while left != 0 {
+    lane = masks.first_set_bit(left)
+    place = moves.holes_before(block.start + rank(block.present, lane))
+    dead.push(DeadTicket { ticket: block.ticket(slot, lane), place })
+    left = masks.clear_first_set_bit(left)
+  }
 }
 
 // Follows a sweep: drops the lanes of the marked entries, moves each block to its new start, and
@@ -252,7 +263,6 @@ simd fn drop_lanes(edit slots: [Block], order: [u32], mask: Mask) {
   claim have_dropped(old slots, slots, order, mask.marks)
 
   simd512.enable()
-  var holes = [u64(0); row_size], present = [u64(0); row_size], dropped = [u64(0); row_size]
   for row_number in 0..order.size.ceil_div(row_size) {
     invariant have_dropped(
       old slots,
@@ -263,29 +273,39 @@ simd fn drop_lanes(edit slots: [Block], order: [u32], mask: Mask) {
 
     first = row_number * row_size
     row = order[first..].first_items(row_size)
-    for k, slot in row {
-      invariant every i in 0..k {
-        row[i] < slots.size
-          and present[i] == (old slots)[row[i]].present
-          and mask.marks.shows_holes(holes[i], (old slots)[row[i]].start, word_bits)
-      }
-
-      holes[k] = mask.word_from(slots[slot].start)
-      present[k] = slots[slot].present
-    }
-
-    for k in 0..row.size {
-      invariant every i in 0..k { are_hole_lanes(dropped[i], (old slots)[row[i]], mask.marks) }
-
-      dropped[k] = deposit(holes[k], present[k])
-    }
-
+    dropped = hole_lanes(slots, row, mask)
     for k, slot in row {
       invariant have_dropped(old slots, slots, order[..first + k], mask.marks)
 
       slots[slot].present &= ~dropped[k]
     }
   }
+}
+
+// Returns the lanes of the marked entries, for each block in a row.
+inline fn hole_lanes(slots: [Block], row: [u32], mask: Mask) -> [u64; row_size] {
+  proved require row.size <= row_size, every slot in row { slot < slots.size }
+  claim every k in 0..row.size { are_hole_lanes(result[k], slots[row[k]], mask.marks) }
+
+  var holes = [u64(0); row_size], present = [u64(0); row_size], lanes = [u64(0); row_size]
+  for k, slot in row {
+    invariant every i in 0..k {
+      row[i] < slots.size
+        and present[i] == slots[row[i]].present
+        and mask.marks.shows_holes(holes[i], slots[row[i]].start, word_bits)
+    }
+
+    holes[k] = mask.word_from(slots[slot].start)
+    present[k] = slots[slot].present
+  }
+
+  for k in 0..row.size {
+    invariant every i in 0..k { are_hole_lanes(lanes[i], slots[row[i]], mask.marks) }
+
+    lanes[k] = deposit(holes[k], present[k])
+  }
+
+  lanes
 }
 
 spec fn position_of(slots: [Block], ticket: Ticket) -> Int? {
