@@ -250,6 +250,20 @@ pub fn Pool.sweep_if_due(edit self) -> L? fails WrongSize {
 
 // Like `sweep_if_due`, but a sweep also returns its report.
 pub fn Pool.sweep_if_due_with_report(edit self) -> (L, Report<L>)? fails WrongSize {
+  spec is_due = old @hole_count() * old @max_holes.whole > old @size() * old @max_holes.parts
+
+  claim never panics
+  claim terminates
+  claim succeeds == (old @lists).has_size(old @size())
+  claim if not is_due and succeeds { result is none and identical(self, old self) }
+  claim if is_due and succeeds {
+    result is some((removed, told))
+      and @is_swept_from(old self, removed)
+      and (old self).is_reported_by(told)
+  }
+
+  claim if fails { identical(self, old self) }
+
   check_size(@lists, @size())
   if @is_sweep_due() { @sweep_with_report() } else { none }
 }
@@ -271,6 +285,15 @@ pub fn Pool.sweep(edit self) -> L fails WrongSize {
 // Like `sweep`, but it also returns a report, by which your own lists, links and handles can
 // follow.
 pub fn Pool.sweep_with_report(edit self) -> (L, Report<L>) fails WrongSize {
+  claim never panics
+  claim terminates
+  claim succeeds == (old @lists).has_size(old @size())
+  claim if succeeds {
+    @is_swept_from(old self, result.0) and (old self).is_reported_by(result.1)
+  }
+
+  claim if fails { identical(self, old self) }
+
   check_size(@lists, @size())
   moved = Moves(Mask(@marks))
   dead = @handles.dead_tickets(moved).map(each => DeadHandle<L> {
@@ -283,6 +306,9 @@ pub fn Pool.sweep_with_report(edit self) -> (L, Report<L>) fails WrongSize {
 }
 
 fn Pool.close_holes(edit self, mask: Mask) -> L {
+  proved require @lists.has_size(@size()), identical(mask.marks, @marks)
+  claim @is_swept_from(old self, result)
+
   removed = squeeze_all(edit @lists, mask)
   prove (old @lists).joins_splits(@marks, @lists, removed)
   proof survivors_fit(@marks)
@@ -314,6 +340,9 @@ pub spec fn Pool.is_swept_from(self, before: Pool<L>, removed: L) -> Bool {
     and @max_holes == before.max_holes
     and every handle: Handle<L> { @find(handle) == before.marks.moved(before.find(handle)) }
 }
+
+// Whether a report is true of the sweep that this pool would have now.
+pub spec fn Pool.is_reported_by(self, told: Report<L>) -> Bool { identical(told.marks(), @marks) }
 
 // Whether a handle could have come from this pool. It's true of all that `handle_at` has returned.
 pub spec fn Pool.has_given(self, handle: Handle<L>) -> Bool {

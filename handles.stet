@@ -67,6 +67,7 @@ pub type HandleTable {
   claim @directory.size == @covered.ceil_div(word_bits)
   claim are_vacant(@vacant, @slots)
   claim @order.size + @vacant.size <= @slots.size <= @max_slots
+  claim @taken.size == @slots.size
 
   // No slot is lost before it's worn out.
   claim none_is_lost(@slots, @order, @vacant)
@@ -188,8 +189,16 @@ inline fn push_dead(
   lanes: u64,
   moves: Moves,
 ) {
+  proved require every lane in 0..word_bits {
+    if has_bit(lanes, lane) { moves.mask.marks.is_hole(block.position(lane)) }
+  }
+
   var left = lanes
   while left != 0 {
+    invariant every lane in 0..word_bits {
+      if has_bit(left, lane) { has_bit(lanes, lane) }
+    }
+
     lane = masks.first_set_bit(left)
     place = moves.holes_before(block.start + rank(block.present, lane))
     dead.push(DeadTicket { ticket: block.ticket(slot, lane), place })

@@ -1,4 +1,5 @@
 // Rewrites lists of positions after a sweep.
+import ./marks { Marks }
 import ./moves { Moves }
 
 // The types that a link can have.
@@ -10,6 +11,7 @@ pub trait Link: Plain + Copy {
   // Returns the link that's this many positions earlier.
   internal moved_back(self, steps: Size) -> Self uses nothing
     require steps <= @as_int()
+    claim result.as_int() == @as_int() - steps
 }
 
 Int is Link {
@@ -45,6 +47,14 @@ BadLink is Shown {
 // Returns the indices of the links that it changed to `lost`.
 pub simd fn relink<T: Link>(edit links: [T], lost: T, moves: Moves) -> List<Size>
     fails LostIsPosition | BadLink {
+  claim succeeds == can_relink(old links, lost, moves.mask.size)
+  claim if fails { identical(links, old links) }
+  claim if succeeds {
+    are_relinked(old links, lost, moves.mask.marks, links, links.size)
+  }
+
+  claim if succeeds { result == cut_links(old links, moves.mask.marks, links.size) }
+
   if moves.had(lost.as_int()) { fail LostIsPosition { lost: lost.as_int() } }
   if links.find_where(link => link.as_int() != lost.as_int() and not moves.had(link.as_int()))
       is some(index) {
@@ -53,6 +63,9 @@ pub simd fn relink<T: Link>(edit links: [T], lost: T, moves: Moves) -> List<Size
 
   var cut = List<Size>()
   for index, edit link in links {
+    invariant are_relinked(old links, lost, moves.mask.marks, links, index)
+    invariant cut == cut_links(old links, moves.mask.marks, index)
+
     position = link.as_int()
     if not moves.had(position) { continue }
     if moves.mask.has(position) {
@@ -64,4 +77,33 @@ pub simd fn relink<T: Link>(edit links: [T], lost: T, moves: Moves) -> List<Size
   }
 
   cut
+}
+
+// Whether `lost` isn't a position in a pool of this size, and each link is one or the other.
+pub spec fn can_relink<T: Link>(links: [T], lost: T, size: Int) -> Bool {
+  not (0 <= lost.as_int() < size)
+    and every link in links { link.as_int() == lost.as_int() or 0 <= link.as_int() < size }
+}
+
+// Whether the links before `end` have followed a sweep, and the others are as they were.
+pub spec fn are_relinked<T: Link>(
+  before: [T],
+  lost: T,
+  marks: Marks,
+  after: [T],
+  end: Int,
+) -> Bool {
+  after.size == before.size and every index, link in before {
+    if index >= end or link.as_int() == lost.as_int() {
+      after[index].as_int() == link.as_int()
+    } else {
+      after[index].as_int() == (marks.moved(link.as_int()) else lost.as_int())
+    }
+  }
+}
+
+// The indices before `end` of the links that lead to holes, in order.
+pub spec fn cut_links<T: Link>(links: [T], marks: Marks, end: Int) -> [Int] {
+  range_list(0, end)
+    .filter(index => links.get(index) is some(link) and marks.is_hole(link.as_int()))
 }
