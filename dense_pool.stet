@@ -63,6 +63,14 @@ pub type Pool<L: Lists> {
     }
   }
 
+  // A handle counts as taken from `handle_at` until its entry is swept out, and at no other time.
+  claim every pub method except [handle_at] {
+    every ticket: Ticket {
+      @handles.is_taken(ticket)
+        == ((old @handles).is_taken(ticket) and @handles.find(ticket) is not none)
+    }
+  }
+
 // Registers the lists, which all have to be the same size. They may be empty. `sweep_if_due`
 // lets holes build up until they're more than `max_holes` of all the entries. It draws a random
 // number, which only serves to tell this pool's handles from other pools'.
@@ -193,6 +201,12 @@ pub fn Pool.handle_at(edit self, position: Int) -> Handle<L> fails TooManyHandle
     if succeeds and @find(other) == position { other == result }
   }
 
+  claim every other: Handle<L> {
+    if succeeds {
+      @is_taken(other) == ((old self).is_taken(other) or other == result)
+    }
+  }
+
   claim identical(self, Pool { ..old self, handles: @handles }) and @keeps_handles_of(old self)
 
   Handle { pool_number: @number, ticket: @handles.ticket_for(position) }
@@ -296,13 +310,26 @@ pub fn Pool.sweep_with_report(edit self) -> (L, Report<L>) fails WrongSize {
 
   check_size(@lists, @size())
   moved = Moves(Mask(@marks))
-  dead = @handles.dead_tickets(moved).map(each => DeadHandle<L> {
+  dead = @dead_handles(moved)
+  removed = @close_holes(moved.mask)
+  (removed, Report(moved, dead))
+}
+
+fn Pool.dead_handles(self, moved: Moves) -> List<DeadHandle<L>> {
+  proved require identical(moved.mask.marks, @marks)
+  claim @are_dead(result)
+
+  tickets = @handles.dead_tickets(moved)
+  dead = tickets.map(each => DeadHandle<L> {
     handle: Handle { pool_number: @number, ticket: each.ticket },
     place: each.place,
   })
 
-  removed = @close_holes(moved.mask)
-  (removed, Report(moved, dead))
+  prove every at, each in tickets {
+    dead[at].handle == Handle<L> { pool_number: @number, ticket: each.ticket }
+  }
+
+  dead
 }
 
 fn Pool.close_holes(edit self, mask: Mask) -> L {
@@ -325,6 +352,7 @@ spec fn Pool.is_new(self, lists: L, max_holes: Share) -> Bool {
     and @hole_count() == 0
     and @handles.max_slots == (1 << 32) - 1
     and @handles.worn_slots() == 0
+    and every handle: Handle<L> { not @is_taken(handle) }
 }
 
 spec fn Pool.differs_only_in_marks(self, before: Pool<L>) -> Bool {
@@ -342,7 +370,34 @@ pub spec fn Pool.is_swept_from(self, before: Pool<L>, removed: L) -> Bool {
 }
 
 // Whether a report is true of the sweep that this pool would have now.
-pub spec fn Pool.is_reported_by(self, told: Report<L>) -> Bool { identical(told.marks(), @marks) }
+pub spec fn Pool.is_reported_by(self, told: Report<L>) -> Bool {
+  identical(told.marks(), @marks) and @are_dead(told.dead_handles())
+}
+
+// Whether these are just the handles that were taken to holes, with their places, in order.
+spec fn Pool.are_dead(self, dead: [DeadHandle<L>]) -> Bool {
+  (every each in dead {
+    @hole_of(each.handle) is some(at) and each.place == @marks.holes_before(at)
+  })
+    and (every j in 0..dead.size {
+      every i in 0..j { dead[i].place < dead[j].place }
+    })
+    and every handle: Handle<L> {
+      if @hole_of(handle) is not none {
+        any each in dead { each.handle == handle }
+      }
+    }
+}
+
+// The position of a taken handle's entry, if that's marked.
+spec fn Pool.hole_of(self, handle: Handle<L>) -> Int? {
+  if handle.pool_number == @number { @handles.hole_of(handle.ticket, @marks) } else { none }
+}
+
+// Whether `handle_at` has returned a handle, and its entry hasn't been swept out since.
+pub spec fn Pool.is_taken(self, handle: Handle<L>) -> Bool {
+  handle.pool_number == @number and @handles.is_taken(handle.ticket)
+}
 
 // Whether a handle could have come from this pool. It's true of all that `handle_at` has returned.
 pub spec fn Pool.has_given(self, handle: Handle<L>) -> Bool {

@@ -10,7 +10,7 @@ import ./marks { Marks, counts_all_holes, counts_grow, places_below }
 import ./mask { Mask, word_bits }
 import ./moves { Moves }
 
-part proofs/handles
+part proofs/handles, proofs/dead_tickets
 
 const max_blocks = u32.max_value()
 const all_lanes = u64.max_value()
@@ -98,13 +98,19 @@ pub inline fn HandleTable.ticket_for(edit self, position: Size) -> Ticket fails 
     if succeeds and @find(ticket) == position { ticket == result }
   }
 
+  claim every ticket: Ticket {
+    if succeeds {
+      @is_taken(ticket) == ((old self).is_taken(ticket) or ticket == result)
+    }
+  }
+
   proof slots_are_accounted_for(self)
   if position >= @covered {
     needed = (position - @covered) / word_bits + 1
     if needed > @spare_slots() { fail TooManyHandles {} }
     for added in 0..needed {
       invariant @covered == old @covered + added * word_bits and @keeps_tickets_of(old self)
-      invariant @spare_slots() >= needed - added
+      invariant @spare_slots() >= needed - added and @has_same_taken(old self)
 
       @add_block()
     }
@@ -132,7 +138,7 @@ fn HandleTable.spare_slots(self) -> Int { @vacant.size + @max_slots - @slots.siz
 fn HandleTable.add_block(edit self) {
   proved require @spare_slots() > 0
   claim @covered == old @covered + word_bits and @keeps_tickets_of(old self)
-  claim @spare_slots() == old @spare_slots() - 1
+  claim @spare_slots() == old @spare_slots() - 1 and @has_same_taken(old self)
 
   slot = @vacant.pop() else add_slot(edit @slots, edit @taken)
   spec (slots, order, directory, covered) = (@slots, @order, @directory, @covered)
@@ -169,41 +175,66 @@ pub fn HandleTable.find(self, ticket: Ticket) -> Int? {
 // Returns the tickets that were given out for the entries that a sweep is about to remove, in
 // order.
 pub simd fn HandleTable.dead_tickets(self, moves: Moves) -> List<DeadTicket> {
+  claim @are_dead(result, moves.mask.marks)
+
   simd512.enable()
   var dead = List<DeadTicket>()
+  proof listing_starts(self, moves.mask.marks)
   for row_number in 0..@order.size.ceil_div(row_size) {
-    row = @order[row_number * row_size..].first_items(row_size)
+    invariant lists_dead(
+      self,
+      moves.mask.marks,
+      dead,
+      end_of_first(@slots, @order, min(row_number * row_size, @order.size)),
+    )
+
+    first = row_number * row_size
+    row = @order[first..].first_items(row_size)
     dropped = hole_lanes(@slots, row, moves.mask)
     for k, slot in row {
-      push_dead(edit dead, slot, @slots[slot], dropped[k] & @taken[slot], moves)
+      invariant lists_dead(self, moves.mask.marks, dead, end_of_first(@slots, @order, first + k))
+
+      @push_dead(edit dead, first + k, dropped[k] & @taken[slot], moves)
     }
   }
 
+  proof listing_ends(self, moves.mask.marks, dead)
   dead
 }
 
-inline fn push_dead(
+// Adds the tickets of these lanes, in the block that's at `index` in the order.
+inline fn HandleTable.push_dead(
+  self,
   edit dead: List<DeadTicket>,
-  slot: u32,
-  block: Block,
+  index: Size,
   lanes: u64,
   moves: Moves,
 ) {
-  proved require every lane in 0..word_bits {
-    if has_bit(lanes, lane) { moves.mask.marks.is_hole(block.position(lane)) }
-  }
+  proved require are_dead_lanes(self, moves.mask.marks, index, lanes)
+  proved require lists_dead(self, moves.mask.marks, dead, end_of_first(@slots, @order, index))
+  claim lists_dead(self, moves.mask.marks, dead, end_of_first(@slots, @order, index + 1))
 
+  slot = @order[index]
+  block = @slots[slot]
   var left = lanes
+  spec var done = 0
   while left != 0 {
-    invariant every lane in 0..word_bits {
-      if has_bit(left, lane) { has_bit(lanes, lane) }
-    }
+    invariant 0 <= done <= word_bits
+      and lists_dead(self, moves.mask.marks, dead, block.position(done))
+    invariant every k in 0..word_bits { has_bit(left, k) == (k >= done and has_bit(lanes, k)) }
 
     lane = masks.first_set_bit(left)
+    proof lanes_are_passed(self, moves.mask.marks, dead, index, lanes, done, lane)
     place = moves.holes_before(block.start + rank(block.present, lane))
-    dead.push(DeadTicket { ticket: block.ticket(slot, lane), place })
+    next = DeadTicket { ticket: block.ticket(slot, lane), place }
+    proof lane_is_listed(self, moves.mask.marks, dead, index, lanes, next)
+    dead.push(next)
+    spec done = lane + 1
     left = masks.clear_first_set_bit(left)
   }
+
+  proof lanes_are_passed(self, moves.mask.marks, dead, index, lanes, done, word_bits)
+  proof counts_all_ones(block.present)
 }
 
 // Follows a sweep: drops the lanes of the marked entries, moves each block to its new start, and
@@ -213,6 +244,8 @@ pub fn HandleTable.follow_sweep(edit self, mask: Mask) {
   claim every ticket: Ticket {
     @has_made_block_for(ticket) == (old self).has_made_block_for(ticket)
   }
+
+  claim @taken == old @taken
 
   first_word = mask.first_word_with_hole()
   proof nothing_moves_early(self, mask.marks, first_word)
@@ -431,4 +464,36 @@ pub spec fn HandleTable.has_made_block_for(self, ticket: Ticket) -> Bool {
 // Whether a ticket could have been given out, and finds nothing.
 pub spec fn HandleTable.has_expired(self, ticket: Ticket) -> Bool {
   @has_made_block_for(ticket) and @find(ticket) is none
+}
+
+// Whether `ticket_for` has returned a ticket, and its entry hasn't been swept out since.
+pub spec fn HandleTable.is_taken(self, ticket: Ticket) -> Bool {
+  position_of(@slots, ticket) is not none
+    and @taken.get(ticket.slot) is some(lanes)
+    and has_bit(lanes, ticket.lane())
+}
+
+spec fn HandleTable.has_same_taken(self, earlier: HandleTable) -> Bool {
+  every ticket: Ticket { @is_taken(ticket) == earlier.is_taken(ticket) }
+}
+
+// The position of a taken ticket's entry, if that's a hole.
+pub spec fn HandleTable.hole_of(self, ticket: Ticket, marks: Marks) -> Int? {
+  at = try position_of(@slots, ticket)
+  if @is_taken(ticket) and marks.is_hole(at) { at } else { none }
+}
+
+// Whether these are just the taken tickets of the holes, with their places, in order.
+pub spec fn HandleTable.are_dead(self, dead: [DeadTicket], marks: Marks) -> Bool {
+  (every each in dead {
+    @hole_of(each.ticket, marks) is some(at) and each.place == marks.holes_before(at)
+  })
+    and (every j in 0..dead.size {
+      every i in 0..j { dead[i].place < dead[j].place }
+    })
+    and every ticket: Ticket {
+      if @hole_of(ticket, marks) is not none {
+        any each in dead { each.ticket == ticket }
+      }
+    }
 }
