@@ -390,7 +390,7 @@ spec fn Pool.are_dead(self, dead: [DeadHandle<L>]) -> Bool {
 }
 
 // The position of a taken handle's entry, if that's marked.
-spec fn Pool.hole_of(self, handle: Handle<L>) -> Int? {
+pub spec fn Pool.hole_of(self, handle: Handle<L>) -> Int? {
   if handle.pool_number == @number { @handles.hole_of(handle.ticket, @marks) } else { none }
 }
 

@@ -53,7 +53,7 @@ pub simd fn relink<T: Link>(edit links: [T], lost: T, moves: Moves) -> List<Size
     are_relinked(old links, lost, moves.mask.marks, links, links.size)
   }
 
-  claim if succeeds { result == cut_links(old links, moves.mask.marks, links.size) }
+  claim if succeeds { are_cut(old links, moves.mask.marks, result, links.size) }
 
   if moves.had(lost.as_int()) { fail LostIsPosition { lost: lost.as_int() } }
   if links.find_where(link => link.as_int() != lost.as_int() and not moves.had(link.as_int()))
@@ -64,7 +64,7 @@ pub simd fn relink<T: Link>(edit links: [T], lost: T, moves: Moves) -> List<Size
   var cut = List<Size>()
   for index, edit link in links {
     invariant are_relinked(old links, lost, moves.mask.marks, links, index)
-    invariant cut == cut_links(old links, moves.mask.marks, index)
+    invariant are_cut(old links, moves.mask.marks, cut, index)
 
     position = link.as_int()
     if not moves.had(position) { continue }
@@ -102,8 +102,13 @@ pub spec fn are_relinked<T: Link>(
   }
 }
 
-// The indices before `end` of the links that lead to holes, in order.
-pub spec fn cut_links<T: Link>(links: [T], marks: Marks, end: Int) -> [Int] {
-  range_list(0, end)
-    .filter(index => links.get(index) is some(link) and marks.is_hole(link.as_int()))
+// Whether these are just the indices before `end` of the links that lead to holes, in order.
+pub spec fn are_cut<T: Link>(links: [T], marks: Marks, cut: [Size], end: Int) -> Bool {
+  (every j in 0..cut.size {
+    every i in 0..j { cut[i] < cut[j] }
+  })
+    and (every index in cut { index < end })
+    and every index, link in links {
+      cut.has(index) == (index < end and marks.is_hole(link.as_int()))
+    }
 }

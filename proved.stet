@@ -1,6 +1,8 @@
 // The rules as a user would put them, across several calls. These use only the pool's public calls
 // and the lists' own items, so they also check the definitions that the other claims are stated in.
-import ./dense_pool { Pool, Share, TooManyHandles, WrongSize }
+import ./dense_pool {
+  BadLink, Handle, LostIsPosition, NoSuchPosition, Pool, Share, TooManyHandles, WrongSize,
+}
 
 // It has nested lists, and an item for each way of squeezing one.
 pub data Ships { name: List<Text>, position: (List<F32>, List<F64>), is_docked: List<Bool> }
@@ -108,10 +110,107 @@ pub fn marks_without_crashing(edit pool: Pool<Ships>) -> Size {
   pool.live_count()
 }
 
+// An entry and its outside items both end up where the report says, and lists of the right size are
+// never refused.
+pub fn outside_items_follow(
+  take pool: Pool<Ships>,
+  take outside: Ships,
+  at: Size,
+) -> ProofOnly<Bool> fails NoSuchPosition | WrongSize {
+  require at < pool.size()
+  claim if succeeds { result }
+  claim if are_sized(old pool.lists, old pool.size()) and are_sized(old outside, old pool.size()) {
+    succeeds
+  }
+
+  spec (before, was_outside) = (pool, outside)
+  (removed, report) = pool.sweep_with_report()
+  dropped = report.squeeze(edit outside)
+  fate = report.fate(at)
+  proof_only(
+    match fate {
+      :kept(to) => not before.is_marked(at)
+        and is_same_ship(before.lists, at, pool.lists, to)
+        and is_same_ship(was_outside, at, outside, to)
+      :removed(place) => before.is_marked(at)
+        and report.removed_positions().get(place) == at
+        and is_same_ship(before.lists, at, removed, place)
+        and is_same_ship(was_outside, at, dropped, place)
+    }
+  )
+}
+
+// A link leads to the same entry as before, or else that was marked, and the link is lost and
+// listed.
+pub fn link_follows(
+  take pool: Pool<Ships>,
+  take links: List<Int>,
+  lost: Int,
+  index: Size,
+) -> ProofOnly<Bool> fails BadLink | LostIsPosition | WrongSize {
+  require index < links.size
+  claim if succeeds { result }
+
+  spec (before, was) = (pool, links[index])
+  (_, report) = pool.sweep_with_report()
+  cut = report.relink(edit links, lost)
+  prove cut.has(index) == (was != lost and before.is_marked(was))
+  prove if was != lost and not before.is_marked(was) {
+    is_same_ship(before.lists, was, pool.lists, links[index])
+  }
+
+  proof_only(
+    if was == lost {
+      links[index] == lost and not cut.has(index)
+    } else if before.is_marked(was) {
+      links[index] == lost and cut.has(index)
+    } else {
+      links[index] != lost
+        and is_same_ship(before.lists, was, pool.lists, links[index])
+        and not cut.has(index)
+    }
+  )
+}
+
+// A handle comes back, with its own entry's place, just when that entry is removed. No other handle
+// does if no other was taken, and none comes back twice.
+pub fn only_my_handle_comes_back(
+  take ships: Ships,
+  held: Size,
+  take born: Ships,
+  dead: Size,
+) -> ProofOnly<Bool> fails TooManyHandles | WrongSize {
+  require held < ships.name.size, dead < ships.name.size
+  claim if succeeds { result }
+
+  var pool = Pool.numbered(ships, Share.percent(10), 1)
+  handle = pool.handle_at(held)
+  pool.append(born)
+  pool.mark(dead)
+  spec before = pool
+  (removed, report) = pool.sweep_with_report()
+  gone = report.dead_handles()
+  prove every each in gone { each.handle == handle and each.place == gone[0].place }
+  prove gone.size < 2 or gone[0].place < gone[1].place
+  prove before.hole_of(handle) == if dead == held { some(held) } else { none }
+  prove gone.size == Int(dead == held)
+  proof_only(
+    if dead == held {
+      gone.size == 1
+        and gone[0].handle == handle
+        and is_same_ship(before.lists, held, removed, gone[0].place)
+    } else {
+      gone.is_empty()
+    }
+  )
+}
+
 fn is_even(ships: Ships) -> Bool {
   size = ships.name.size
   ships.position.0.size == size and ships.position.1.size == size and ships.is_docked.size == size
 }
+
+spec fn are_sized(ships: Ships, size: Int) -> Bool { is_even(ships) and ships.name.size == size }
 
 spec fn is_same_ship(a: Ships, at: Int, b: Ships, to: Int) -> Bool {
   is_same(a.name, at, b.name, to)

@@ -1,6 +1,6 @@
 // Lets what a caller keeps outside a pool follow a sweep.
 import ./dense_pool { Handle }
-import ./links as linking { BadLink, Link, LostIsPosition, are_relinked, can_relink, cut_links }
+import ./links as linking { BadLink, Link, LostIsPosition, are_cut, are_relinked, can_relink }
 import ./lists { Lists, WrongSize, check_size, is_swept }
 import ./marks { Marks }
 import ./moves { Fate, Moves, NoSuchPosition, is_fate, lists_holes }
@@ -87,7 +87,7 @@ pub fn Report.relink<L, T: Link>(self, edit links: [T], lost: T) -> List<Size>
   }
 
   claim if succeeds { are_relinked(old links, lost, @marks(), links, links.size) }
-  claim if succeeds { result == cut_links(old links, @marks(), links.size) }
+  claim if succeeds { are_cut(old links, @marks(), result, links.size) }
 
   linking.relink(edit links, lost, @moves)
 }
