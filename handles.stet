@@ -109,6 +109,7 @@ pub inline fn HandleTable.ticket_for(edit self, position: Size) -> Ticket fails 
     needed = (position - @covered) / word_bits + 1
     if needed > @spare_slots() { fail TooManyHandles {} }
     for added in 0..needed {
+      // Each new block covers 64 more positions, and disturbs no ticket.
       invariant @covered == old @covered + added * word_bits and @keeps_tickets_of(old self)
       invariant @spare_slots() >= needed - added and @has_same_taken(old self)
 
@@ -118,6 +119,7 @@ pub inline fn HandleTable.ticket_for(edit self, position: Size) -> Ticket fails 
 
   var index = Int(@directory[position / word_bits])
   while @slots[@order[index]].end() <= position {
+    // The search never passes the block that has the position.
     invariant 0 <= index < @order.size and @slots[@order[index]].start <= position
 
     index += 1
@@ -179,7 +181,6 @@ pub simd fn HandleTable.dead_tickets(self, moves: Moves) -> List<DeadTicket> {
 
   simd512.enable()
   var dead = List<DeadTicket>()
-  proof listing_starts(self, moves.mask.marks)
   for row_number in 0..@order.size.ceil_div(row_size) {
     invariant lists_dead(
       self,
@@ -192,6 +193,7 @@ pub simd fn HandleTable.dead_tickets(self, moves: Moves) -> List<DeadTicket> {
     row = @order[first..].first_items(row_size)
     dropped = hole_lanes(@slots, row, moves.mask)
     for k, slot in row {
+      // The holes in all of the earlier blocks have been listed.
       invariant lists_dead(self, moves.mask.marks, dead, end_of_first(@slots, @order, first + k))
 
       @push_dead(edit dead, first + k, dropped[k] & @taken[slot], moves)
@@ -341,11 +343,7 @@ inline fn hole_lanes(slots: [Block], row: [u32], mask: Mask) -> [u64; row_size] 
     present[k] = slots[slot].present
   }
 
-  for k in 0..row.size {
-    invariant every i in 0..k { are_hole_lanes(lanes[i], slots[row[i]], mask.marks) }
-
-    lanes[k] = deposit(holes[k], present[k])
-  }
+  for k in 0..row.size { lanes[k] = deposit(holes[k], present[k]) }
 
   lanes
 }

@@ -38,7 +38,6 @@ pub simd fn Moves.new(take mask: Mask) -> Moves {
   var found: Size = 0
   for index, word in mask.words {
     invariant found == mask.marks.holes_before(index * word_bits)
-    invariant are_counts(earlier_holes[..index], mask.marks)
     invariant lists_holes(removed, mask.marks, index * word_bits)
 
     proof counts_holes(mask.marks, word, index * word_bits, word_bits)

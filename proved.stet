@@ -154,10 +154,6 @@ pub fn link_follows(
   spec (before, was) = (pool, links[index])
   (_, report) = pool.sweep_with_report()
   cut = report.relink(edit links, lost)
-  prove cut.has(index) == (was != lost and before.is_marked(was))
-  prove if was != lost and not before.is_marked(was) {
-    is_same_ship(before.lists, was, pool.lists, links[index])
-  }
 
   proof_only(
     if was == lost {

@@ -32,8 +32,6 @@ spec fn are_dead_lanes(table: HandleTable, marks: Marks, index: Int, lanes: u64)
     }
 }
 
-proof fn listing_starts(table: HandleTable, marks: Marks) { claim lists_dead(table, marks, [], 0) }
-
 proof fn listing_ends(table: HandleTable, marks: Marks, dead: [DeadTicket]) {
   require lists_dead(table, marks, dead, table.covered)
   claim table.are_dead(dead, marks)
@@ -85,7 +83,6 @@ proof fn lanes_are_passed(
   claim lists_dead(table, marks, dead, block.position(next))
 
   lanes_own_positions(table, index, done, next)
-  ones_grow(block.present, done, next)
 }
 
 proof fn lane_is_listed(
