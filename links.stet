@@ -15,13 +15,21 @@ pub trait Link: Plain + Copy {
 }
 
 Int is Link {
-  fn as_int(self) -> Int { self }
+  fn as_int(self) -> Int {
+    claim result == self
+
+    self
+  }
 
   fn moved_back(self, steps: Size) -> Int { self - steps }
 }
 
 u32 is Link {
-  fn as_int(self) -> Int { Int(self) }
+  fn as_int(self) -> Int {
+    claim result == self
+
+    Int(self)
+  }
 
   fn moved_back(self, steps: Size) -> u32 { u32(Int(self) - steps) }
 }
