@@ -45,16 +45,76 @@ demo/main.stet is a larger example, a fountain of sparks: `stet build demo/main.
 | `mark_where((lists, position) => …)` | Marks every entry that passes a test. This is the fast way to mark. |
 | `sweep_if_due()` | Sweeps if the holes are more than `max_holes` of all entries, and returns the removed entries, or else none. It checks the lists' sizes either way. Call it once a step. |
 | `sweep()` | Sweeps now, and returns the removed entries. |
+| `sweep_if_due_with_report()`, `sweep_with_report()` | The same two, but a sweep returns `(removed, report)`. See [Following a sweep](#following-a-sweep). |
 | `handle_at(position)` | Returns a handle to an entry. There's nothing to release. |
 | `find(handle)` | Returns the entry's position, which is good until the next sweep, or none once it has been marked, or if the handle is a separate pool's. |
 | `size()`, `live_count()`, `hole_count()`, `is_marked(position)` | `size()` counts the holes too. |
 
 - **Holes stay in the lists until a sweep.** A loop that mustn't see them, such as drawing, skips those for which `is_marked` is true. `mark_where` runs its test on them too.
-- **Leave adding, removing and reordering to the pool.** If a list has the wrong size, `Pool(…)`, `append`, `sweep` and every `sweep_if_due` fail with `WrongSize`, which names it. No other call checks, and `mark_where` doesn't see items that you pushed yourself. The pool can't tell at all if you sort a list.
+- **Leave adding, removing and reordering to the pool.** If a list has the wrong size, `Pool(…)`, `append`, `sweep` and every `sweep_if_due`, with or without a report, fail with `WrongSize`, which names it. No other call checks, and `mark_where` doesn't see items that you pushed yourself. The pool can't tell at all if you sort a list.
 - **A handle is gone in a pool that was made separately,** such as the next level's, and equals none of that pool's handles. Each pool has a number for this, and nothing else depends on it. That has three limits.
   - `Pool(…)` draws the number, so two pools are mistaken for each other by a chance of 1 in 2^63 - 1. If you provide `Random` yourself, it mustn't repeat its draws, as it would if each level began with the same seed.
   - Pools from `Pool.numbered` are always told apart if their numbers differ. Keeping them different is your job.
   - A copy counts as the same pool, and a handle that was taken before the copy works in both. One that's taken afterwards is only good in the one that gave it, so it may find a stranger if you go back to an older copy.
+
+## Following a sweep
+
+A sweep's *report* lets what you keep outside the pool follow it: lists that you didn't register, *links*, which are entries' positions, and whatever you've filed under handles.
+
+**Applying each report to your lists and links once, in order, is your job.** The pool doesn't know of them. If you skip a report, repeat one, or use a sweep that gives none, links can lead to the wrong entries and nothing need fail. When you append entries, add to your outside lists too.
+
+```stet
+import games/dense_pool { Pool, Share }
+
+// Each spring joins two knots, by their positions.
+data Springs { left: List<Int>, right: List<Int> }
+
+const lost = -1
+
+fn main() {
+  var knots = Pool<List<Text>>(["A", "B", "C", "D"], Share.percent(10))
+  var springs = Pool(Springs { left: [0, 1, 2, 3], right: [1, 2, 3, 0] }, Share.percent(0))
+  var colors: List<Text> = ["red", "green", "blue", "gray"]  // The renderer's own list.
+  var sounds = Map.of_pairs([(knots.handle_at(1), "creak")])
+
+  knots.mark(1)
+  if knots.sweep_if_due_with_report() is some((removed, report)) {
+    _ = report.squeeze(edit colors)
+
+    // Cut the springs that have lost an end.
+    for index in report.relink(edit springs.lists.left, lost) { springs.mark(index) }
+    for index in report.relink(edit springs.lists.right, lost) { springs.mark(index) }
+    _ = springs.sweep()
+
+    for dead in report.dead_handles() {
+      if sounds.swap_remove(dead.handle) is some(sound) {
+        Console.print("{removed[dead.place]}'s {sound} stops")
+      }
+    }
+  }
+
+  for at, left in springs.lists.left {
+    right = springs.lists.right[at]
+    Console.print("{colors[left]} {knots.lists[left]} pulls {colors[right]} {knots.lists[right]}")
+  }
+}
+```
+```text
+B's creak stops
+blue C pulls gray D
+gray D pulls red A
+```
+
+| Call on a report | What it does |
+|-|-|
+| `size_before()`, `size_after()` | The pool's sizes on each side of the sweep. |
+| `removed_positions()` | The removed entries' old positions, in order. An index here is an entry's *place* among the removed ones. |
+| `fate(position)` | Returns `:kept(new_position)` or `:removed(place)`, in constant time. It fails with `NoSuchPosition` if that wasn't in the pool. |
+| `squeeze(edit lists)` | Sweeps anything that a pool could hold, as if you'd registered it, and returns the removed items. It fails with `WrongSize` unless each list has `size_before()` items. |
+| `relink(edit links, lost)` | Rewrites a list of Ints or u32s, which may be one of a pool's own. A link to a removed entry becomes `lost`, and it returns the indices of those, ascending. Links that were lost already stay so, and aren't listed. It fails with `LostIsPosition` if `lost` was a position before the sweep, or else with `BadLink`, which has the `index` and `value` of the first link that's neither. |
+| `dead_handles()` | A `handle` and a `place` for each removed entry that you ever took a handle to, even after marking it, in order of place. |
+
+A report stays true whatever happens to the pool, and you can use it any number of times. A call that fails changes nothing. Links among the removed entries are returned as they were.
 
 ## Speed
 
@@ -62,7 +122,7 @@ Lists of Bools and of the built-in numbers up to 64 bits are shuffled, eight ite
 
 - **Survivors are moved, but removed items are copied,** with all that they own. A sweep that removes 1 GB of texts or nested lists needs another 1 GB while it runs. Keep a large item in a `Frozen`, which copies only a pointer.
 - **A large sweep uses several cores,** with a list to each. That starts at about 200,000 entries in four lists of F32s, or fewer in more lists. `STET_CORES=1` keeps it on one. Since it may use threads, a native program gets Stet's full runtime, which adds 1 MB and allocates a little more slowly. For the same reason, an item can't hold a `shared` type that isn't locked.
-- **Handles are cheap.** One takes 16 bytes, and a sweep updates them 64 entries at a time. Apart from your lists, a pool takes a byte an entry, and about a byte more once it has handles. If long-lived entries are scattered thinly among short-lived ones, that can rise to 28 bytes.
+- **Handles are cheap.** One takes 16 bytes, and a sweep updates them 64 entries at a time. Apart from your lists, a pool takes a byte an entry, and about a byte more once it has handles. If long-lived entries are scattered thinly among short-lived ones, that can rise to 36 bytes.
 - **`Pool(…)` asks the system for its number,** which takes about 0.4 microseconds. `Pool.numbered` doesn't.
 - **A plain loop that skips the holes can be vectorized,** if it does simple arithmetic on the lists at `at` and begins with `if pool.is_marked(at) { continue }`.
 
@@ -79,6 +139,18 @@ bench/main.stet marks and sweeps five lists (two F32s, a u16, a u8 and an Int), 
 | 100,000 | 50% | 2,700 | 200 | 220 |
 | 1,000,000 | 10% | 9,500 | 1,000 | 1,100 |
 
+bench/report.stet times reports in a pool of a million, with the same five lists. These are milliseconds, on a busier machine than the table above had.
+
+| Dead | Handles | `sweep` | `sweep_with_report` | `squeeze` of five lists | `relink` of a million |
+|-:|-:|-:|-:|-:|-:|
+| 1% | 0 | 1.1 | 1.3 | 0.8 | 5 |
+| 10% | 0 | 1.2 | 1.7 | 1.0 | 6 |
+| 10% | 200,000 | 1.7 | 3.1 | 0.9 | 7 |
+| 10% | 1,000,000 | 1.8 | 4.2 | 0.9 | 6 |
+| 50% | 1,000,000 | 2.4 | 9.2 | 1.5 | 13 |
+
+A report keeps a quarter of a byte for each entry, 9 bytes for each removed one and 24 for each dead handle.
+
 ## What's proved, and what's tested
 
 **Proved**
@@ -89,15 +161,20 @@ bench/main.stet marks and sweeps five lists (two F32s, a u16, a u8 and an Int), 
 - **`append`** puts the new entries after the others, unmarked, and leaves the others as they were.
 - **`sweep_if_due`** sweeps when the holes exceed your share, unless it refuses the lists' sizes, and otherwise changes nothing. The comparison is exact.
 - **Refusals.** `Pool(…)` and `Pool.numbered` refuse just those lists that differ in size. So do `append`, `sweep` and `sweep_if_due`, which also refuse lists that aren't the pool's size, whether or not a sweep is due. `handle_at` fails just when the table of handles has no room. A call that fails changes nothing.
+- **A sweep with a report** sweeps or refuses just when the plain form would, and all of the above holds of it too.
+- **Moves.** A report's sizes, removed positions and fates are those of its sweep, and `fate` refuses just the positions that weren't in the pool.
+- **Outside lists** are split just as the pool's own were, so each item stays beside its entry. They're refused just when one has the wrong size, and are then unchanged.
+- **Links.** Each leads to the same entry as before, or is lost because that was removed, or was lost already. The indices are just those of the newly lost, ascending. `relink` refuses just a lost value that was a position, or else the first bad link, which it names. It then changes nothing.
+- **Dead handles.** A report has just the handles that `handle_at` returned for the entries that its sweep removed, once each, with their places and in that order.
 - **Handles don't run out early.** `handle_at` succeeds for the first 2^32 - 1 positions, less one for each slot of the table that has worn out. That takes some 4 billion entries a slot, and until then an empty slot stays available.
-- **No crash or hang.** Given a position inside the pool, and enough memory, the calls end without a panic, even with resized lists or another pool's handle. For `mark_where` that also depends on your test, so it's proved just for the one in proved.stet. `Pool(…)` is one draw and then `Pool.numbered`, and only that second part is proved to end.
+- **No crash or hang.** Given a position inside the pool, and enough memory, the calls end without a panic, even with resized lists or another pool's handle. A report's `fate`, `squeeze` and `relink` do so for any position, lists or links. For `mark_where` that also depends on your test, so it's proved just for the one in proved.stet. `Pool(…)` is one draw and then `Pool.numbered`, and only that second part is proved to end.
 
-The claims are on the calls in dense_pool.stet, and proved.stet has some that span several calls. `stet prove --list-claims` lists them.
+The claims are on the calls in dense_pool.stet and report.stet, and proved.stet has some that span several calls. `stet prove --list-claims` lists them.
 
 **Where the proofs stop**
 - The calls are proved type by type, here for the records and items in proved.stet, tests/large.stet, the demo and the benchmarks. Those have every type that's shuffled. To have it proved for yours, write a claim on a function of your own that calls the pool. `claim never panics` works there, though it may need `stet prove --thorough`. A program that says `must not panic` can't be released with this package.
 - Which entries `mark_where` marks is proved only if your test changes nothing and uses no port. One that draws random numbers isn't covered.
-- They can't stop you from reordering `lists` yourself, from giving two pools one number, or from using a handle with a copy that's older than it.
+- They can't stop you from reordering `lists` yourself, from giving two pools one number, from using a handle with a copy that's older than it, or from skipping or repeating a report.
 - They assume std's claims, and that threads and vector instructions give a plain loop's results.
 - They assume that the draw in `Pool(…)` ends and doesn't panic, and can't say that it's fair. To claim `terminates` of a function of yours that makes a pool, use `Pool.numbered`.
 
@@ -106,10 +183,11 @@ The claims are on the calls in dense_pool.stet, and proved.stet has some that sp
 - A handle takes 16 bytes at most, and `Pool.numbered` needs no grant.
 - `WrongSize` names the right list, and gives its size. `sweep_if_due` gives the same one as `sweep`.
 - `mark_where` asks about each entry once, in order, and marks by the answers even if the test changes something.
+- `NoSuchPosition` and `LostIsPosition` give the value that was refused.
 - Empty slots of handles are used before new ones are added.
 - A record with a `where`, or an item of a `shared` type, doesn't build.
 
-The tests also compare the pool with a plain list of rows on generated steps, and the shuffles with a plain loop on every mask of a row. They try two pools with each other's handles after each generated step. They reach `TooManyHandles` with a table of one or two blocks. test/large.sh takes a million entries of every item type, and then every size up to 520, through the real vector instructions and threads, with and without AVX-512.
+The tests also compare the pool and its reports with a plain list of rows on generated steps, and the shuffles with a plain loop on every mask of a row. They try two pools with each other's handles after each generated step. They reach `TooManyHandles` with a table of one or two blocks. test/large.sh takes a million entries of every item type, and then every size up to 520, through the real vector instructions and threads, with and without AVX-512. It does the same with reports. `fate` has no loop, but no claim is about its time.
 
 **Checked at run time**
 - Passing a position outside the pool, or making a share that's over 100% or out of 0, is a panic.
