@@ -12,6 +12,8 @@
 9. After I apply a report, each outside item is still beside its own entry, and each link leads to the same entry as before, or is lost because that entry was removed.
 10. A report gives back exactly the handles that I took to the entries that its sweep removed, once each.
 11. No use of a report crashes or hangs, and a refusal changes nothing.
+12. Trimming changes no entry, position, mark or count.
+13. Trimming never crashes or hangs.
 
 ## Other rules that a user would notice
 - An automatic sweep runs only in `sweep_if_due` and `sweep_if_due_with_report`. Marking never sweeps, since that would move entries under the caller's loop.
@@ -27,7 +29,10 @@
 - The lists are registered when the pool is made, and no list can be added later.
 - Every field of the record is swept, unless the caller's own `is Lists` line says to `skip` it.
 - A record of lists can't have a `where`, since a sweep changes its lists one at a time. A program that sweeps one doesn't build.
-- A sweep doesn't give the lists' spare memory back, since new entries usually need it.
+- A sweep doesn't give the lists' spare memory back, since new entries usually need it. Only `trim` does.
+- `trim` frees the spare room of every registered list and of the pool's own records, but not the room inside an item, or in a field that's skipped. It's never refused, even if a list has the wrong size.
+- After a wave has been swept out entirely, a trimmed pool holds at most 64 KB more than it did before the wave. It may keep more if some of the wave remains, or if I've taken handles to other entries since the wave began.
+- The rules on handles hold however often I trim. A dead handle stays gone when the pool grows again.
 - A sweep with a report sweeps or refuses exactly when the plain form would. Only a sweep gives a report, even one with no holes.
 - A report stays true of its own sweep, whatever happens to the pool, and can be used any number of times.
 - A report finds where any old position went in constant time, and refuses a position that wasn't in the pool.
