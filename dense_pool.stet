@@ -344,6 +344,17 @@ fn Pool.close_holes(edit self, mask: Mask) -> L {
   removed
 }
 
+// Frees the spare room in the lists and in the pool's own records, as after a large wave of
+// entries. It isn't a sweep, so nothing moves and holes stay. The items keep any room of their own.
+pub fn Pool.trim(edit self) {
+  claim never panics
+  claim terminates
+  claim identical(self, Pool { ..old self, handles: @handles })
+
+  @lists.trim()
+  @marks.trim()
+}
+
 // Whether this pool has just these lists and this share, no holes, and all of its room for handles.
 spec fn Pool.is_new(self, lists: L, max_holes: Share) -> Bool {
   identical(@lists, lists)

@@ -70,6 +70,10 @@ pub trait Lists: Owned edits, builds {
     require @fits(mask.size)
     claim splits_each(old self, mask.marks, self, result)
 
+  // Frees every list's spare room.
+  internal trim(edit self)
+    claim identical(self, old self)
+
   // Returns the sum of the items' costs, for the lists that aren't empty.
   internal entry_cost(self) -> Size
 
@@ -127,6 +131,8 @@ List<T: Item> is Lists {
   fn squeeze(edit self, mask: Mask) -> List<T> {
     if @is_empty() { [] } else { T.squeeze(edit self, mask) }
   }
+
+  fn trim(edit self) { @shrink_to_fit() }
 
   fn entry_cost(self) -> Size {
     if @is_empty() { 0 } else { T.cost }
@@ -234,6 +240,10 @@ every record of Lists is Lists {
   fn squeeze(edit self, mask: Mask) -> Self {
     _ = has_no_rules<Self>
     Self { for part => self[part].squeeze(mask) } catch _ { panic("has_no_rules refuses rules") }
+  }
+
+  fn trim(edit self) {
+    for part in Self { self[part].trim() }
   }
 
   fn entry_cost(self) -> Size {

@@ -108,6 +108,12 @@ pub fn Marks.follow_sweep(edit self) {
   @holes = 0
 }
 
+pub fn Marks.trim(edit self) {
+  claim identical(self, old self)
+
+  @flags.shrink_to_fit()
+}
+
 // Like `has`, but for any position. There are no holes outside the pool.
 pub spec fn Marks.is_hole(self, at: Int) -> Bool { 0 <= at < @flags.size and @flags[at] != 0 }
 

@@ -42,6 +42,7 @@ type Step =
   | sweep
   | sweep_if_due_with_report
   | sweep_with_report
+  | trim
 
 fn World.position_of(self, id: Int) -> Int? {
   @rows.find_where(row => row.id == id and not row.is_marked)
@@ -151,6 +152,7 @@ fn World.take_step(edit self, step: Step) {
       if swept is some(both) { @follow_report(both) }
     }
     :sweep_with_report => @follow_report(@pool.sweep_with_report())
+    :trim => @pool.trim()
   }
 
   @expect_agreement()
@@ -179,12 +181,14 @@ test "a pool agrees with a plain list of rows" (percent: Percent, steps: Steps) 
 test "it still agrees after many rounds of births, handles and deaths" {
   var world = new_world(20), rng = random.new(1)
   sweep: Step = each(:sweep_if_due, :sweep_if_due_with_report)
+  trims = each(false, true)
   for _ in 0..30 {
     world.take_step(:append(u8(rng.below(70))))
     for _ in 0..6 { world.take_step(:hold(u16(rng.below(1000)))) }
     world.take_step(:mark_held(u16(rng.below(1000))))
     world.take_step(:mark_multiples(u8(rng.below(16))))
     world.take_step(sweep)
+    if trims { world.take_step(:trim) }
   }
 }
 
