@@ -9,17 +9,13 @@ import ./bits { counts_all_ones, deposit, ones_below, ones_grow, rank, select }
 import ./marks { Marks, counts_all_holes, counts_grow, places_below }
 import ./mask { Mask, word_bits }
 import ./moves { Moves }
+import ./shelf { Generation, last_generation }
 
 part proofs/handles, proofs/dead_tickets
 
 const max_blocks = u32.max_value()
 const all_lanes = u64.max_value()
 const row_size = 32
-
-// Tells a slot's present block from its earlier ones. It never wraps, since a slot that reaches the
-// last generation isn't used again. That loses 28 bytes in 2^32 entries.
-type Generation = u32 where it <= last_generation
-const last_generation = (1 << 26) - 1
 
 // The stamp holds a generation and a lane, so that a handle takes only 8 bytes.
 pub type Ticket { slot: u32, stamp: u32 }
