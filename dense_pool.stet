@@ -353,6 +353,7 @@ pub fn Pool.trim(edit self) {
 
   @lists.trim()
   @marks.trim()
+  @handles.trim()
 }
 
 // Whether this pool has just these lists and this share, no holes, and all of its room for handles.

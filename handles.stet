@@ -9,7 +9,7 @@ import ./bits { counts_all_ones, deposit, ones_below, ones_grow, rank, select }
 import ./marks { Marks, counts_all_holes, counts_grow, places_below }
 import ./mask { Mask, word_bits }
 import ./moves { Moves }
-import ./shelf { Generation, last_generation }
+import ./shelf { Generation, Shelf, last_generation }
 
 part proofs/handles, proofs/dead_tickets
 
@@ -54,6 +54,9 @@ pub type HandleTable {
   // For each 64th position, where in `order` to find its block.
   directory: List<u32> = [],
 
+  // The slots that come after `slots`, and that have been used before.
+  shelf: Shelf = Shelf(),
+
   // Only tests choose a lower limit.
   pub readonly max_slots: u32,
 }
@@ -62,7 +65,8 @@ pub type HandleTable {
   claim is_directory(@directory, @slots, @order, @covered)
   claim @directory.size == @covered.ceil_div(word_bits)
   claim are_vacant(@vacant, @slots)
-  claim @order.size + @vacant.size <= @slots.size <= @max_slots
+  claim @order.size + @vacant.size <= @slots.size
+  claim @slot_count() <= @max_slots
   claim @taken.size == @slots.size
 
   // No slot is lost before it's worn out.
@@ -131,14 +135,15 @@ pub inline fn HandleTable.ticket_for(edit self, position: Size) -> Ticket fails 
   block.ticket(slot, lane)
 }
 
-fn HandleTable.spare_slots(self) -> Int { @vacant.size + @max_slots - @slots.size }
+fn HandleTable.spare_slots(self) -> Int { @vacant.size + @max_slots - @slots.size - @shelf.worn }
 
 fn HandleTable.add_block(edit self) {
   proved require @spare_slots() > 0
   claim @covered == old @covered + word_bits and @keeps_tickets_of(old self)
   claim @spare_slots() == old @spare_slots() - 1 and @has_same_taken(old self)
 
-  slot = @vacant.pop() else add_slot(edit @slots, edit @taken)
+  while @vacant.is_empty() and not @shelf.is_empty() { @unshelve_slot() }
+  slot = @vacant.pop() else add_slot(edit @slots, edit @taken, generation: 0)
   spec (slots, order, directory, covered) = (@slots, @order, @directory, @covered)
   generation = @slots[slot].generation + 1
   @slots[slot] = Block { present: all_lanes, start: @covered, generation }
@@ -149,10 +154,18 @@ fn HandleTable.add_block(edit self) {
   proof block_is_added(slots, order, directory, covered, slot, @slots[slot])
 }
 
-fn add_slot(edit slots: List<Block>, edit taken: List<u64>) -> u32 {
+fn HandleTable.unshelve_slot(edit self) {
+  proved require not @shelf.is_empty()
+
+  generation = @shelf.pop()
+  slot = add_slot(edit @slots, edit @taken, generation)
+  if generation < last_generation { @vacant.push(slot) }
+}
+
+fn add_slot(edit slots: List<Block>, edit taken: List<u64>, generation: Generation) -> u32 {
   proved require slots.size < max_blocks
 
-  slots.push(Block { present: 0, start: 0, generation: 0 })
+  slots.push(Block { present: 0, start: 0, generation })
   taken.push(0)
   u32(slots.size - 1)
 }
@@ -344,6 +357,38 @@ inline fn hole_lanes(slots: [Block], row: [u32], mask: Mask) -> [u64; row_size] 
   lanes
 }
 
+// Frees all that the table can do without. No block changes its slot, which its tickets name.
+pub fn HandleTable.trim(edit self) {
+  @shelve_empty_slots()
+  @shelf.trim()
+  @slots.shrink_to_fit()
+  @vacant.shrink_to_fit()
+  @taken.shrink_to_fit()
+  @order.shrink_to_fit()
+  @directory.shrink_to_fit()
+}
+
+// Shelves the slots that come after the last one that's in use.
+fn HandleTable.shelve_empty_slots(edit self) {
+  while @slots.last() is some(block) and block.present == 0 {
+    @shelf.push(block.generation)
+    @slots.pop()
+  }
+
+  @taken.truncate(@slots.size)
+  @vacant = vacant_slots(@slots)
+}
+
+// The lowest comes last, and is used first, so that a later trim can free the higher ones.
+fn vacant_slots(slots: [Block]) -> List<u32> {
+  var vacant = List<u32>()
+  for slot, block in reverse slots {
+    if block.present == 0 and block.generation < last_generation { vacant.push(u32(slot)) }
+  }
+
+  vacant
+}
+
 spec fn position_of(slots: [Block], ticket: Ticket) -> Int? {
   block = try slots.get(ticket.slot)
   if block.generation == ticket.generation() and has_bit(block.present, ticket.lane()) {
@@ -416,8 +461,10 @@ spec fn none_is_lost(slots: [Block], in_use: [u32], vacant: [u32]) -> Bool {
 
 // How many slots have reached their last generation. Each has had 2^32 - 64 lanes.
 pub spec fn HandleTable.worn_slots(self) -> Int {
-  @slots.count(block => block.generation == last_generation)
+  @slots.count(block => block.generation == last_generation) + @shelf.worn
 }
+
+spec fn HandleTable.slot_count(self) -> Int { @slots.size + @shelf.generations().size }
 
 spec fn are_distinct(slots: [u32]) -> Bool {
   every j in 0..slots.size {
@@ -452,7 +499,12 @@ pub spec fn HandleTable.has_room_for(self, position: Int) -> Bool {
 }
 
 pub spec fn HandleTable.has_made_block_for(self, ticket: Ticket) -> Bool {
-  @slots.get(ticket.slot) is some(block) and ticket.generation() <= block.generation
+  if @slots.get(ticket.slot) is some(block) {
+    ticket.generation() <= block.generation
+  } else {
+    @shelf.generations().get(@slot_count() - 1 - ticket.slot) is some(generation)
+      and ticket.generation() <= generation
+  }
 }
 
 // Whether a ticket could have been given out, and finds nothing.

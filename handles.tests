@@ -61,7 +61,7 @@ type Rounds = List<Eighths> where it.size <= 8
 
 // The plain version is a list of each entry's ticket, if it has one. Many rounds of deaths leave
 // blocks that are nearly empty, and reuse the slots of those that are.
-test "tickets agree with a plain list of them" (deaths: Rounds, seed: u32) {
+test "tickets agree with a plain list of them" (deaths: Rounds, seed: u32, trims: Bool) {
   var rng = random.new(seed), table = HandleTable()
   var plain = List<Ticket?>(), gone = List<Ticket>()
   for density in deaths {
@@ -85,6 +85,7 @@ test "tickets agree with a plain list of them" (deaths: Rounds, seed: u32) {
     expect table.dead_tickets(Moves(Mask(marks))) == dead
     gone.extend(dead.map(each => each.ticket))
     table.follow_sweep(Mask(marks))
+    if trims and rng.below(2) == 0 { table.trim() }
     plain = survivors
     expect gone.all(ticket => table.find(ticket) is none)
     for position, held in plain {
@@ -104,4 +105,58 @@ test "a retired slot counts toward the limit" {
 test "a new table has the limit that its failure names" {
   expect HandleTable().spare_slots() == 4_294_967_295
   expect "{TooManyHandles {}}" == "the pool's handles already fill 4294967295 blocks"
+}
+
+// Takes a ticket in each of some new blocks, and then sweeps them all out.
+fn HandleTable.pass_wave(edit self, blocks: Size) -> List<Ticket> {
+  tickets = List.filled_by(blocks, n => @ticket_for(n * word_bits))
+  @follow_sweep(all_holes(blocks * word_bits))
+  tickets
+}
+
+test "slots that come back after a trim revive no ticket" {
+  var table = HandleTable(), earlier = List<Ticket>()
+  for blocks in [5, 2, 8, 1, 8] {
+    earlier.append(table.pass_wave(blocks))
+    table.trim()
+    expect table.slots.is_empty() and table.vacant.is_empty()
+  }
+
+  for position in 0..10 * word_bits { expect not earlier.has(table.ticket_for(position)) }
+  expect earlier.all(stale => table.find(stale) is none)
+}
+
+test "trimming often ages only the slot that's used" {
+  var table = HandleTable()
+  _ = table.pass_wave(4)
+  for _ in 0..100 {
+    table.trim()
+    _ = table.pass_wave(1)
+  }
+
+  expect table.pass_wave(5).map(ticket => ticket.generation()) == [102, 2, 2, 2, 1]
+}
+
+test "a worn slot is shelved too, and still counts toward the limit" {
+  var table = HandleTable(max_slots: 3)
+  _ = table.ticket_for(2 * word_bits)
+  worn = each(0, 1, 2)
+  table.slots[worn].generation = last_generation
+  table.follow_sweep(all_holes(3 * word_bits))
+  table.trim()
+  expect table.slots.is_empty()
+  expect table.ticket_for(2 * word_bits) fails TooManyHandles {}
+  expect table.pass_wave(2).map(ticket => Int(ticket.slot)) == [0, 1, 2].filter(n => n != worn)
+}
+
+test "after a trim, new blocks leave a straggler's neighbors free for the next one" {
+  var table = HandleTable()
+  straggler = table.ticket_for(9 * word_bits)
+  table.follow_sweep(all_holes(9 * word_bits))
+  table.trim()
+  newcomer = table.ticket_for(word_bits)
+  expect table.find(straggler) == 0
+  table.follow_sweep(all_holes(word_bits))
+  table.trim()
+  expect table.slots.size == 1 and table.find(newcomer) == 0
 }
