@@ -42,8 +42,8 @@ pub type HandleTable {
   slots: List<Block> = [],
   vacant: List<u32> = [],
 
-  // For each slot, the lanes whose tickets were given out. Only a report reads them, so they're
-  // kept out of the blocks, which `find` and every sweep have to load.
+  // For each slot, the lanes whose tickets were given out. Only a report and a trim read them, so
+  // they're kept out of the blocks, which `find` and every sweep have to load.
   taken: List<u64> = [],
 
   // The slots that are in use, in order of position. Their blocks cover `0..covered`, with no gaps.
@@ -359,6 +359,10 @@ inline fn hole_lanes(slots: [Block], row: [u32], mask: Mask) -> [u64; row_size] 
 
 // Frees all that the table can do without. No block changes its slot, which its tickets name.
 pub fn HandleTable.trim(edit self) {
+  while @order.last() is some(slot) and (@slots[slot].present & @taken[slot]) == 0 {
+    @free_last_block()
+  }
+
   @shelve_empty_slots()
   @shelf.trim()
   @slots.shrink_to_fit()
@@ -366,6 +370,18 @@ pub fn HandleTable.trim(edit self) {
   @taken.shrink_to_fit()
   @order.shrink_to_fit()
   @directory.shrink_to_fit()
+}
+
+// A wave's handles make blocks for all of the entries before it, and leave a block of spare lanes
+// after it. No sweep empties those, but nothing needs them unless a later block has a ticket.
+fn HandleTable.free_last_block(edit self) {
+  proved require @order.size > 0
+
+  slot = @order.remove(@order.size - 1)
+  @slots[slot].present = 0
+  if @slots[slot].generation < last_generation { @vacant.push(slot) }
+  @covered = @slots[slot].start
+  @directory.truncate(@covered.ceil_div(word_bits))
 }
 
 // Shelves the slots that come after the last one that's in use.

@@ -160,3 +160,14 @@ test "after a trim, new blocks leave a straggler's neighbors free for the next o
   table.trim()
   expect table.slots.size == 1 and table.find(newcomer) == 0
 }
+
+test "trimming frees the blocks after the last ticket, and keeps those before it" {
+  var table = HandleTable()
+  position = each(0, 63, 64, 200)
+  (kept, dead) = (table.ticket_for(position), table.ticket_for(1000))
+  table.follow_sweep(one_hole(1001, 1000))
+  table.trim()
+  expect table.slots.size == position / word_bits + 1
+  expect table.ticket_for(position) == kept and table.ticket_for(1000) != dead
+  expect table.find(kept) == position and table.find(dead) is none
+}

@@ -62,3 +62,13 @@ test "a sweep keeps spare room, and trimming frees it in nested lists but not in
   expect has_room(edit pool.lists.place.1) == not trims
   expect has_room(edit pool.lists.trail[0])
 }
+
+test "a handle to a hole is still reported by the sweep that follows a trim" {
+  var pool = Pool(List.filled(200, 0), quarter)
+  pool.mark(199)
+  hole = pool.handle_at(199)
+  pool.trim()
+  expect pool.find(hole) is none and pool.handle_at(199) == hole
+  (_, report) = pool.sweep_with_report()
+  expect report.dead_handles().map(dead => dead.handle) == [hole]
+}
