@@ -350,6 +350,13 @@ pub fn Pool.trim(edit self) {
   claim never panics
   claim terminates
   claim identical(self, Pool { ..old self, handles: @handles })
+  claim @handles.worn_slots() == (old @handles).worn_slots()
+
+  // Each handle that `handle_at` has returned finds what it did, and no other finds anything new.
+  claim every handle: Handle<L> {
+    @find(handle) == (old self).find(handle)
+      or (@find(handle) is none and not (old self).is_taken(handle))
+  }
 
   @lists.trim()
   @marks.trim()

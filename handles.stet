@@ -142,7 +142,14 @@ fn HandleTable.add_block(edit self) {
   claim @covered == old @covered + word_bits and @keeps_tickets_of(old self)
   claim @spare_slots() == old @spare_slots() - 1 and @has_same_taken(old self)
 
-  while @vacant.is_empty() and not @shelf.is_empty() { @unshelve_slot() }
+  while @vacant.is_empty() and not @shelf.is_empty() {
+    invariant @keeps_tickets_of(old self) and @has_same_taken(old self)
+    invariant @spare_slots() == old @spare_slots() and @covered == old @covered
+    decreases @shelf.generations().size
+
+    @unshelve_slot()
+  }
+
   slot = @vacant.pop() else add_slot(edit @slots, edit @taken, generation: 0)
   spec (slots, order, directory, covered) = (@slots, @order, @directory, @covered)
   generation = @slots[slot].generation + 1
@@ -156,6 +163,9 @@ fn HandleTable.add_block(edit self) {
 
 fn HandleTable.unshelve_slot(edit self) {
   proved require not @shelf.is_empty()
+  claim @keeps_tickets_of(old self) and @has_same_taken(old self)
+  claim @spare_slots() == old @spare_slots() and @covered == old @covered
+  claim @shelf.generations().size == (old @shelf).generations().size - 1
 
   generation = @shelf.pop()
   slot = add_slot(edit @slots, edit @taken, generation)
@@ -359,7 +369,12 @@ inline fn hole_lanes(slots: [Block], row: [u32], mask: Mask) -> [u64; row_size] 
 
 // Frees all that the table can do without. No block changes its slot, which its tickets name.
 pub fn HandleTable.trim(edit self) {
+  claim @is_trimmed_from(old self)
+
   while @order.last() is some(slot) and (@slots[slot].present & @taken[slot]) == 0 {
+    invariant @is_trimmed_from(old self)
+    decreases @order.size
+
     @free_last_block()
   }
 
@@ -375,8 +390,10 @@ pub fn HandleTable.trim(edit self) {
 // A wave's handles make blocks for all of the entries before it, and leave a block of spare lanes
 // after it. No sweep empties those, but nothing needs them unless a later block has a ticket.
 fn HandleTable.free_last_block(edit self) {
-  proved require @order.size > 0
+  proved require @order.last() is some(last) and (@slots[last].present & @taken[last]) == 0
+  claim @is_trimmed_from(old self) and @order.size == old @order.size - 1
 
+  proof chain_is_sorted(@slots, @order, @covered)
   slot = @order.remove(@order.size - 1)
   @slots[slot].present = 0
   if @slots[slot].generation < last_generation { @vacant.push(slot) }
@@ -386,6 +403,8 @@ fn HandleTable.free_last_block(edit self) {
 
 // Shelves the slots that come after the last one that's in use.
 fn HandleTable.shelve_empty_slots(edit self) {
+  claim @is_trimmed_from(old self)
+
   while @slots.last() is some(block) and block.present == 0 {
     @shelf.push(block.generation)
     @slots.pop()
@@ -393,12 +412,21 @@ fn HandleTable.shelve_empty_slots(edit self) {
 
   @taken.truncate(@slots.size)
   @vacant = vacant_slots(@slots)
+  proof listed_slots_fit(@slots, @order, @vacant, @covered)
 }
 
 // The lowest comes last, and is used first, so that a later trim can free the higher ones.
 fn vacant_slots(slots: [Block]) -> List<u32> {
+  proved require slots.size <= max_blocks
+  claim are_vacant(result, slots)
+  claim every slot, block in slots {
+    block.present != 0 or block.generation == last_generation or is_listed(slot, result)
+  }
+
   var vacant = List<u32>()
   for slot, block in reverse slots {
+    invariant are_vacant(vacant, slots) and every listed in vacant { listed >= slot }
+
     if block.present == 0 and block.generation < last_generation { vacant.push(u32(slot)) }
   }
 
@@ -499,6 +527,20 @@ pub spec fn HandleTable.keeps_tickets_of(self, earlier: HandleTable) -> Bool {
       @has_made_block_for(ticket) and @find(ticket) == earlier.find(ticket)
     }
   }
+}
+
+// Whether this table differs from an earlier one only in having forgotten some tickets that it
+// never gave out. It won't give those out later, and no more of its slots are worn out.
+pub spec fn HandleTable.is_trimmed_from(self, earlier: HandleTable) -> Bool {
+  @max_slots == earlier.max_slots
+    and @worn_slots() == earlier.worn_slots()
+    and @has_same_taken(earlier)
+    and (every ticket: Ticket {
+      @find(ticket) is none or @find(ticket) == earlier.find(ticket)
+    })
+    and every ticket: Ticket {
+      if earlier.has_made_block_for(ticket) { @has_made_block_for(ticket) }
+    }
 }
 
 // Whether the blocks have the same generations as before, and have gained no lanes.

@@ -201,6 +201,45 @@ pub fn only_my_handle_comes_back(
   )
 }
 
+// Trimming changes no entry, mark or count, and the handle that I took is still its entry's handle.
+pub fn trimming_changes_nothing(take pool: Pool<Ships>, held: Size) -> ProofOnly<Bool>
+    fails TooManyHandles {
+  require held < pool.size()
+  claim if succeeds { result }
+
+  handle = pool.handle_at(held)
+  spec before = pool
+  pool.trim()
+  spec trimmed = pool
+  again = pool.handle_at(held)
+  proof_only(
+    identical(trimmed.lists, before.lists)
+      and (trimmed.size(), trimmed.hole_count()) == (before.size(), before.hole_count())
+      and (every at in 0..before.size() { trimmed.is_marked(at) == before.is_marked(at) })
+      and trimmed.find(handle) == before.find(handle)
+      and again == handle
+  )
+}
+
+// A dead handle finds none of the entries that get handles when a trimmed pool grows again.
+pub fn stays_gone_after_a_trim(
+  take pool: Pool<Ships>,
+  held: Size,
+  take born: Ships,
+  chosen: Size,
+) -> Bool fails TooManyHandles | WrongSize {
+  require held < pool.size()
+  claim if succeeds { result }
+
+  handle = pool.handle_at(held)
+  pool.mark_handle(handle)
+  _ = pool.sweep()
+  pool.trim()
+  pool.append(born)
+  if chosen < pool.size() { _ = pool.handle_at(chosen) }
+  pool.find(handle) is none
+}
+
 fn is_even(ships: Ships) -> Bool {
   size = ships.name.size
   ships.position.0.size == size and ships.position.1.size == size and ships.is_docked.size == size

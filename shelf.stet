@@ -4,6 +4,8 @@
 // A wave leaves its neighboring slots with the same generation, so they're kept in runs. Keeping
 // just the highest generation would be simpler, but one busy slot would then wear out all the rest.
 
+part proofs/shelf
+
 // Tells a slot's present block from its earlier ones. It never wraps, since a slot that reaches the
 // last generation is worn out, and isn't used again. That loses 28 bytes in 2^32 entries.
 pub type Generation = u32 where it <= last_generation
@@ -61,24 +63,40 @@ pub fn Shelf.trim(edit self) {
   claim @runs.size <= max(max_runs, 2 * @worn + 1)
 
   for bits in 0..waste_bits + 1 {
+    invariant are_raised(old @generations(), spread(@runs))
+    invariant bits <= waste_bits or @runs.size <= max(max_runs, 2 * count_worn(spread(@runs)) + 1)
+
     if @runs.size > max_runs { @runs = join_runs(@runs, max_waste: 1 << bits) }
   }
 
+  proof raising_wears_none(old @generations(), spread(@runs))
   @runs.shrink_to_fit()
 }
 
 fn join_runs(runs: [Run], max_waste: Int) -> List<Run> {
   proved require spread(runs).size <= u32.max_value()
   claim are_raised(spread(runs), spread(result))
+  claim if max_waste >= 1 << waste_bits { result.size <= 2 * count_worn(spread(result)) + 1 }
 
   var joined = List<Run>()
-  for run in runs { add_run(edit joined, run, max_waste) }
+  for at, run in runs {
+    invariant are_raised(spread(runs[..at]), spread(joined))
+    invariant max_waste < 1 << waste_bits or alternate(joined)
+
+    proof prefix_fits(runs, at + 1)
+    add_run(edit joined, run, max_waste)
+  }
+
+  proof alternate_runs_are_few(joined)
   joined
 }
 
 // Two runs that are joined both get the higher generation, which is safe, but skips some.
 fn add_run(edit runs: List<Run>, run: Run, max_waste: Int) {
   proved require spread(runs).size + run.count <= u32.max_value()
+  claim are_raised(spread(old runs) + run.generations(), spread(runs))
+  claim if max_waste == 0 { spread(runs) == spread(old runs) + run.generations() }
+  claim if max_waste >= 1 << waste_bits and alternate(old runs) { alternate(runs) }
 
   if edit runs.last() is some(top) and top.can_join(run, max_waste) {
     top = Run { count: top.count + run.count, generation: max(top.generation, run.generation) }
@@ -98,7 +116,13 @@ pub spec fn Shelf.generations(self) -> [Int] { spread(@runs) }
 
 spec fn spread(runs: [Run]) -> [Int] {
   top = runs.last() else return []
-  spread(runs[..runs.size - 1]) + range_list(0, top.count).map(_ => Int(top.generation))
+  spread(runs[..runs.size - 1]) + top.generations()
+}
+
+spec fn Run.generations(self) -> [Int] {
+  claim result.size == @count and every each in result { each == @generation }
+
+  range_list(0, @count).map(_ => Int(@generation))
 }
 
 spec fn count_worn(generations: [Int]) -> Int { generations.count(each => each == last_generation) }

@@ -322,10 +322,19 @@ proof fn lane_is_inside(block: Block, lane: Lane64) {
 
 // Each block that's in use covers a position, and any other slot is vacant or worn out.
 proof fn slots_are_accounted_for(table: HandleTable) {
-  claim table.slots.size <= table.covered + table.vacant.size + table.worn_slots()
+  claim table.slots.size + table.shelf.worn
+    <= table.covered + table.vacant.size + table.worn_slots()
 
   blocks_cover(table.slots, table.order, table.covered, table.order.size)
   counts_slots(table.slots, table.order, table.vacant, table.slots.size)
+}
+
+proof fn listed_slots_fit(slots: [Block], order: [u32], vacant: [u32], end: Int) {
+  require is_chain(slots, order, end), are_vacant(vacant, slots)
+  claim order.size + vacant.size <= slots.size
+
+  chain_is_sorted(slots, order, end)
+  pigeonhole_in_range(order + vacant, slot => Int(slot), 0, slots.size)
 }
 
 proof fn blocks_cover(slots: [Block], order: [u32], end: Int, count: Int) {
