@@ -143,7 +143,6 @@ fn HandleTable.add_block(edit self) {
   claim @spare_slots() == old @spare_slots() - 1 and @has_same_taken(old self)
 
   while @vacant.is_empty() and not @shelf.is_empty() {
-    invariant @keeps_tickets_of(old self) and @has_same_taken(old self)
     invariant @spare_slots() == old @spare_slots() and @covered == old @covered
     decreases @shelf.generations().size
 

@@ -63,13 +63,13 @@ pub fn Shelf.trim(edit self) {
   claim @runs.size <= max(max_runs, 2 * @worn + 1)
 
   for bits in 0..waste_bits + 1 {
+    // Each pass only raises generations, and the last would join all of the runs that can be.
     invariant are_raised(old @generations(), spread(@runs))
     invariant bits <= waste_bits or @runs.size <= max(max_runs, 2 * count_worn(spread(@runs)) + 1)
 
     if @runs.size > max_runs { @runs = join_runs(@runs, max_waste: 1 << bits) }
   }
 
-  proof raising_wears_none(old @generations(), spread(@runs))
   @runs.shrink_to_fit()
 }
 

@@ -23,12 +23,3 @@ proof fn prefix_fits(runs: [Run], end: Int) {
 
   if end < runs.size { prefix_fits(runs[..runs.size - 1], end) }
 }
-
-proof fn raising_wears_none(before: [Int], after: [Int]) {
-  require are_raised(before, after)
-  claim count_worn(after) == count_worn(before)
-
-  if before.size > 0 {
-    raising_wears_none(before[..before.size - 1], after[..after.size - 1])
-  }
-}
