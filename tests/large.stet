@@ -36,7 +36,7 @@ fn insist(is_true: Bool, rule: Str) {
 }
 
 // Each round fills the pool up to this size, and then sweeps some of it.
-fn run_rounds(size: Size, edit rng: random.Rng) {
+fn run_rounds(size: Size, edit rng: random.Rng, trims: Bool = false) {
   var pool = Pool(entries([]), Share.percent(0))
   var ids = List<Int>(), next_id = 0, held = List<(Handle<Everything>, Int)>()
   for dead_percent in [1, 50, 99, 10, 100, 0] {
@@ -50,6 +50,7 @@ fn run_rounds(size: Size, edit rng: random.Rng) {
     pool.mark_where((lists, position) => is_dead[lists.id[position]])
     insist(pool.sweep() == entries(ids.filter(id => is_dead[id])), "the dead are returned")
     ids.retain(id => not is_dead[id])
+    if trims { pool.trim() }
     insist(pool.lists == entries(ids), "survivors keep their order and values")
 
     var position_of = List<Int?>.filled(next_id, none)
@@ -126,4 +127,6 @@ fn main() {
     run_rounds(size, edit rng)
     follow_rounds(size, edit rng)
   }
+
+  for size in [0, 1, 64, 65, 520, 1_000_003] { run_rounds(size, edit rng, trims: true) }
 }
