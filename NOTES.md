@@ -32,7 +32,7 @@
 - A sweep doesn't give the lists' spare memory back, since new entries usually need it. Only `trim` does.
 - `trim` frees the spare room of every registered list and of the pool's own records, but not the room inside an item, or in a field that's skipped. It's never refused, even if a list has the wrong size.
 - After a wave has been swept out entirely, a trimmed pool holds at most 64 KB more than it did before the wave. It may keep more if some of the wave remains, or if I've taken handles to other entries since the wave began.
-- The rules on handles hold however often I trim. A dead handle stays gone when the pool grows again.
+- The rules on handles hold however often I trim. Rule 7 outranks the 64 KB: the pool remembers just which slots of handles are worn out, though thousands of those could take more.
 - A sweep with a report sweeps or refuses exactly when the plain form would. Only a sweep gives a report, even one with no holes.
 - A report stays true of its own sweep, whatever happens to the pool, and can be used any number of times.
 - A report finds where any old position went in constant time, and refuses a position that wasn't in the pool.

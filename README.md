@@ -46,6 +46,7 @@ demo/main.stet is a larger example, a fountain of sparks: `stet build demo/main.
 | `sweep_if_due()` | Sweeps if the holes are more than `max_holes` of all entries, and returns the removed entries, or else none. It checks the lists' sizes either way. Call it once a step. |
 | `sweep()` | Sweeps now, and returns the removed entries. |
 | `sweep_if_due_with_report()`, `sweep_with_report()` | The same two, but a sweep returns `(removed, report)`. See [Following a sweep](#following-a-sweep). |
+| `trim()` | Frees the spare room that sweeps keep. See [Giving memory back](#giving-memory-back). |
 | `handle_at(position)` | Returns a handle to an entry. There's nothing to release. |
 | `find(handle)` | Returns the entry's position, which is good until the next sweep, or none once it has been marked, or if the handle is a separate pool's. |
 | `size()`, `live_count()`, `hole_count()`, `is_marked(position)` | `size()` counts the holes too. |
@@ -116,6 +117,23 @@ gray D pulls red A
 
 A report stays true whatever happens to the pool, and you can use it any number of times. A call that fails changes nothing. Links among the removed entries are returned as they were.
 
+## Giving memory back
+
+Sweeps keep their spare room, since new entries usually need it. `trim()` frees it, in every registered list and in the pool's own records of marks and handles. It isn't a sweep, so nothing moves and holes stay. A text or a list inside an item keeps its room. You can trim at any time, even if a list has the wrong size.
+
+**After a wave has been swept out entirely, a trimmed pool holds at most 64 KB more than it did before the wave.** The table has what a pool of 1,000 entries holds, with three lists of F32s, one of Ints and a handle to each entry. The wave is five million more, all with handles. test/memory.sh prints these.
+
+| When | Bytes |
+|-|-:|
+| Before the wave | 21,640 |
+| After it's swept out | 134,791,168 |
+| After a trim | 21,648 |
+| After a trim, if the wave's last entry remains | 2,834,165 |
+
+- **If some of the wave remains, or you've taken handles to other entries since it began, the pool may keep up to 40 bytes for each block that it had at its peak.** That's about 3 MB for a wave of five million. A block tracks 64 neighboring entries, less those that have been swept out, and blocks cover every entry up to the last that has a handle. Each has a *slot* in a table, which its handles name, so the table can't shrink past a slot that's in use. Trim again when those entries are gone.
+- **Besides that,** a trimmed pool keeps a byte an entry, and up to 8 KB by which dead handles stay gone when the table grows again. A slot wears out after some 67 million blocks. If over 500 have, each may take 16 bytes more, even beyond the 64 KB.
+- **Trimming after that wave takes about 0.6 ms,** and 5 microseconds if there's nothing to free (bench/trim.stet). It moves each list that has spare room, and holds both allocations meanwhile. The next append moves them again, so trim after a wave and not on every step.
+
 ## Speed
 
 Lists of Bools and of the built-in numbers up to 64 bits are shuffled, eight items at a time, or four if they're 64-bit. Items of any other type that can be copied, such as records, texts and ranged numbers, are handled one at a time. So for the fastest sweep, keep a position as `x`, `y` and `z` lists, and not as one list of records.
@@ -166,7 +184,8 @@ A report keeps a quarter of a byte for each entry, 9 bytes for each removed one 
 - **Outside lists** are split just as the pool's own were, so each item stays beside its entry. They're refused just when one has the wrong size, and are then unchanged.
 - **Links.** Each leads to the same entry as before, or is lost because that was removed, or was lost already. The indices are just those of the newly lost, ascending. `relink` refuses just a lost value that was a position, or else the first bad link, which it names. It then changes nothing.
 - **Dead handles.** A report has just the handles that `handle_at` returned for the entries that its sweep removed, once each, with their places and in that order.
-- **Handles don't run out early.** `handle_at` succeeds for the first 2^32 - 1 positions, less one for each slot of the table that has worn out. That takes some 4 billion entries a slot, and until then an empty slot stays available.
+- **Handles don't run out early.** `handle_at` succeeds for the first 2^32 - 1 positions, less one for each slot of the table that has worn out. That takes the last of its 2^26 - 1 generations, and until then an empty slot stays available. Trimming wears out no slot, though it may use up some of a slot's generations.
+- **Trimming** changes no entry, position, mark or count. Each handle that you took finds what it did, a dead one stays gone when the pool grows again, and an entry's new handles equal its old ones. `trim` can't fail.
 - **No crash or hang.** Given a position inside the pool, and enough memory, the calls end without a panic, even with resized lists or another pool's handle. A report's `fate`, `squeeze` and `relink` do so for any position, lists or links. For `mark_where` that also depends on your test, so it's proved just for the one in proved.stet. `Pool(…)` is one draw and then `Pool.numbered`, and only that second part is proved to end.
 
 The claims are on the calls in dense_pool.stet and report.stet, and proved.stet has some that span several calls. `stet prove --list-claims` lists them.
@@ -185,6 +204,8 @@ The claims are on the calls in dense_pool.stet and report.stet, and proved.stet 
 - `mark_where` asks about each entry once, in order, and marks by the answers even if the test changes something.
 - `NoSuchPosition` and `LostIsPosition` give the value that was refused.
 - Empty slots of handles are used before new ones are added.
+- All that's said of the memory that `trim` frees and keeps, since a proof can't see spare room. test/memory.sh weighs pools around waves of five million, to the byte.
+- Trimming often ages only the slots that are used, and a busy slot doesn't age its neighbors.
 - A record with a `where`, or an item of a `shared` type, doesn't build.
 
 The tests also compare the pool and its reports with a plain list of rows on generated steps, and the shuffles with a plain loop on every mask of a row. They try two pools with each other's handles after each generated step. They reach `TooManyHandles` with a table of one or two blocks. test/large.sh takes a million entries of every item type, and then every size up to 520, through the real vector instructions and threads, with and without AVX-512. It does the same with reports. `fate` has no loop, but no claim is about its time.

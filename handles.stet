@@ -502,7 +502,7 @@ spec fn none_is_lost(slots: [Block], in_use: [u32], vacant: [u32]) -> Bool {
   }
 }
 
-// How many slots have reached their last generation. Each has had 2^32 - 64 lanes.
+// How many slots have reached their last generation, on the shelf or off it.
 pub spec fn HandleTable.worn_slots(self) -> Int {
   @slots.count(block => block.generation == last_generation) + @shelf.worn
 }

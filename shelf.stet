@@ -7,7 +7,7 @@
 part proofs/shelf
 
 // Tells a slot's present block from its earlier ones. It never wraps, since a slot that reaches the
-// last generation is worn out, and isn't used again. That loses 28 bytes in 2^32 entries.
+// last generation is worn out, and isn't used again. That takes some 67 million blocks.
 pub type Generation = u32 where it <= last_generation
 pub const last_generation = (1 << 26) - 1
 
