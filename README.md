@@ -174,7 +174,7 @@ A report keeps a quarter of a byte for each entry, 9 bytes for each removed one 
 **Proved**
 - **A sweep.** Survivors keep their order and their values in every list. The marked entries, and no others, come back once each, in order and with their values. That covers the mask, the shuffles, the swaps, records of lists and the sharing among cores.
 - **Handles.** A new handle finds its own entry, and is the only one that does. Appends and other handles leave it alone, and a sweep moves it with its entry. It says "gone" from the moment that its entry is marked, never before, and ever after, whoever gets its slot.
-- **Separate pools.** A handle finds nothing and changes nothing in a pool that has another number, and equals none of its handles. A pool keeps the number that you gave it, or that `Pool(…)` drew from at least four billion.
+- **Separate pools.** A handle finds nothing and changes nothing in a pool that has another number, and equals none of its handles. A pool's number never changes. It's the one that you gave, or one that `Pool(…)` drew from at least four billion choices.
 - **Marking.** `mark`, `mark_handle` and `mark_where` mark just the entries that you chose, count the new holes and change nothing else. The count of holes always equals the number of marks.
 - **`append`** puts the new entries after the others, unmarked, and leaves the others as they were.
 - **`sweep_if_due`** sweeps when the holes exceed your share, unless it refuses the lists' sizes, and otherwise changes nothing. The comparison is exact.
@@ -182,20 +182,21 @@ A report keeps a quarter of a byte for each entry, 9 bytes for each removed one 
 - **A sweep with a report** sweeps or refuses just when the plain form would, and all of the above holds of it too.
 - **Moves.** A report's sizes, removed positions and fates are those of its sweep, and `fate` refuses just the positions that weren't in the pool.
 - **Outside lists** are split just as the pool's own were, so each item stays beside its entry. They're refused just when one has the wrong size, and are then unchanged.
-- **Links.** Each leads to the same entry as before, or is lost because that was removed, or was lost already. The indices are just those of the newly lost, ascending. `relink` refuses just a lost value that was a position, or else the first bad link, which it names. It then changes nothing.
+- **Links.** After `relink`, each link leads to the same entry as before, or is lost if that entry was removed. A lost link stays lost. The indices that it returns are just those of the newly lost links, ascending. It fails just when `lost` was a position, or else a link is bad, and it names the first bad link. A failure changes nothing.
 - **Dead handles.** A report has just the handles that `handle_at` returned for the entries that its sweep removed, once each, with their places and in that order.
-- **Handles don't run out early.** `handle_at` succeeds for the first 2^32 - 1 positions, less one for each slot of the table that has worn out. That takes the last of its 2^26 - 1 generations, and until then an empty slot stays available. Trimming wears out no slot, though it may use up some of a slot's generations.
+- **Handles don't run out early,** unless billions of slots wear out. `handle_at` succeeds at the first 2^32 - 1 positions, less one for each worn-out slot in the table of handles. Trimming wears out no slot, though it may shorten a slot's life. How long a slot lasts is only tested.
 - **Trimming** changes no entry, position, mark or count. Each handle that you took finds what it did, a dead one stays gone when the pool grows again, and an entry's new handles equal its old ones. `trim` can't fail.
-- **No crash or hang.** Given a position inside the pool, and enough memory, the calls end without a panic, even with resized lists or another pool's handle. A report's `fate`, `squeeze` and `relink` do so for any position, lists or links. For `mark_where` that also depends on your test, so it's proved just for the one in proved.stet. `Pool(…)` is one draw and then `Pool.numbered`, and only that second part is proved to end.
+- **No crash or hang.** Given a position inside the pool, and enough memory, the calls end without a panic, even with resized lists or another pool's handle. A report's `fate`, `squeeze` and `relink` do so for any position, lists or links. `mark_where` and `Pool(…)` have limits, which are below.
 
 The claims are on the calls in dense_pool.stet and report.stet, and proved.stet has some that span several calls. `stet prove --list-claims` lists them.
 
 **Where the proofs stop**
-- The calls are proved type by type, here for the records and items in proved.stet, tests/large.stet, the demo and the benchmarks. Those have every type that's shuffled. To have it proved for yours, write a claim on a function of your own that calls the pool. `claim never panics` works there, though it may need `stet prove --thorough`. A program that says `must not panic` can't be released with this package.
-- Which entries `mark_where` marks is proved only if your test changes nothing and uses no port. One that draws random numbers isn't covered.
-- They can't stop you from reordering `lists` yourself, from giving two pools one number, from using a handle with a copy that's older than it, or from skipping or repeating a report.
+- The calls are proved type by type, here for the records and items in proved.stet, tests/large.stet, the demo and the benchmarks. Those have every type that's shuffled.
+- To have a rule proved for your own types, claim that rule on a function of yours that calls the pool. Only what your claim depends on is proved, so `claim never panics` rules out crashes, and not wrong answers. It may need `stet prove --thorough`. A program that says `must not panic` can't be released with this package.
+- `mark_where` runs a test of yours, and is proved just with the tests that this project gives it. Which entries it marks is proved only for a test that changes nothing and uses no port, so not for one that draws random numbers. That it can't crash or hang is proved only for the test in proved.stet.
+- The proofs can't stop you from reordering `lists` yourself, from giving two pools one number, from using a handle in a copy that was made before you took it, or from skipping or repeating a report.
 - They assume std's claims, and that threads and vector instructions give a plain loop's results.
-- They assume that the draw in `Pool(…)` ends and doesn't panic, and can't say that it's fair. To claim `terminates` of a function of yours that makes a pool, use `Pool.numbered`.
+- They assume that the random draw in `Pool(…)` ends and doesn't panic, and can't say that it's fair. The rest of `Pool(…)` is `Pool.numbered`, which is proved to end. Use that to claim `terminates` of a function of yours that makes a pool.
 
 **Only tested**
 - Two calls of `Pool(…)` draw different numbers.
@@ -205,8 +206,8 @@ The claims are on the calls in dense_pool.stet and report.stet, and proved.stet 
 - `NoSuchPosition` and `LostIsPosition` give the value that was refused.
 - Empty slots of handles are used before new ones are added.
 - All that's said of the memory that `trim` frees and keeps, since a proof can't see spare room. test/memory.sh weighs pools around waves of five million, to the byte.
-- Trimming often ages only the slots that are used, and a busy slot doesn't age its neighbors.
-- A record with a `where`, or an item of a `shared` type, doesn't build.
+- A slot wears out slowly, by one of its 67 million uses for each block that it holds. Frequent trims age only the slots that are used, and a busy slot doesn't age its neighbors.
+- A record with a `where`, or an item of a `shared` type, doesn't build. For now, the `where` is only caught in a program that sweeps. In any other, `append` can panic on it (REVIEWS.md).
 
 The tests also compare the pool and its reports with a plain list of rows on generated steps, and the shuffles with a plain loop on every mask of a row. They try two pools with each other's handles after each generated step. They reach `TooManyHandles` with a table of one or two blocks. test/large.sh takes a million entries of every item type, and then every size up to 520, through the real vector instructions and threads, with and without AVX-512. It does the same with reports. `fate` has no loop, but no claim is about its time.
 
