@@ -11,7 +11,14 @@ status=0
 check() { node --expose-gc tests/hosts/waves.mjs tmp/waves/index.js "$@" || status=1; }
 
 for shape in floats one_list texts; do
-  for sweep in plain with_report; do check $shape $sweep 5000000; done
+  for route in plain with_report; do check $shape $route 5000000; done
+done
+
+# Each shape of pool and each route, at sizes on both sides of where a sweep is shared among cores.
+for shape in floats one_list texts one_field nested; do
+  for route in plain if_due with_report outside abandoned; do
+    for count in 80000 800000; do check $shape $route $count; done
+  done
 done
 
 exit $status

@@ -1,10 +1,10 @@
 // Weighs this process around one wave of waves.stet.
-// Usage: node --expose-gc waves.mjs LIBRARY SHAPE SWEEP COUNT
+// Usage: node --expose-gc waves.mjs LIBRARY SHAPE ROUTE COUNT
 import assert from "node:assert/strict";
 import { setTimeout as sleep } from "node:timers/promises";
 import { pathToFileURL } from "node:url";
 
-const [library, shape, sweep, count] = process.argv.slice(2);
+const [library, shape, route, count] = process.argv.slice(2);
 const { Game } = await import(pathToFileURL(library));
 
 // Array buffers are freed a little after the collection that finds them.
@@ -19,13 +19,16 @@ async function weigh() {
 
 const game = new Game();
 const before = await weigh();
-assert.equal(game.passWave(shape, sweep, Number(count)), 1000);
+game.passWave(shape, route, Number(count));
 const after = await weigh();
+assert.deepEqual(game.sizes(), [1000, 1000, 1000, 1000, 1000]);
 game.free();
 
 const buffers = after.arrayBuffers - before.arrayBuffers;
 const heap = after.heapUsed - before.heapUsed;
-console.log(`${shape}, ${sweep}, ${count}: ${buffers} more bytes of buffers, ${heap} of heap`);
 
 // The heap also has the host's own changes, such as the code that it compiled.
-process.exitCode = buffers <= 64_000 && heap < 2_000_000 ? 0 : 1;
+if (buffers > 64_000 || heap >= 2_000_000) {
+  console.log(`${shape}, ${route}, ${count}: ${buffers} more bytes of buffers, ${heap} of heap`);
+  process.exitCode = 1;
+}
