@@ -265,7 +265,14 @@ every record of Lists is Lists {
   fn swap_list(edit self, edit other: Self, number: Size) {
     var first = 0
     for part<F> in Self {
-      if number >= first { self[part].swap_list(edit other[part], number - first) }
+      // A list is swapped here, and not by a call. In JavaScript, a call that replaces its `edit`
+      // arguments hands them back through globals, which would keep the list from being freed.
+      if F.list_count() == 1 {
+        if number == first { swap(edit self[part], edit other[part]) }
+      } else if number >= first {
+        self[part].swap_list(edit other[part], number - first)
+      }
+
       first += F.list_count()
     }
   }

@@ -5,6 +5,10 @@ import ./mask { Mask, word_bits }
 // A sweep that costs less than this, or about 150 us, ends before other threads could be of help.
 const worth_threads = 700_000
 
+// As a constant, this leaves the threads out of the code for a lone List. Otherwise JavaScript
+// would hand that list back through a global after every sweep, and keep it from being freed.
+const has_several<L: Lists>: Bool = L.list_count() > 1
+
 // Only one of a job's lists has any items.
 type Job<L: Lists> { number: Size, lists: L, removed: L }
 
@@ -14,7 +18,7 @@ pub fn squeeze_all<L: Lists>(edit lists: L, mask: Mask) -> L {
   claim splits_each(old lists, mask.marks, lists, result)
 
   to_move = mask.size - mask.first_word_with_hole() * word_bits
-  if L.list_count() > 1 and to_move > worth_threads / max(lists.entry_cost(), 1) {
+  if has_several<L> and to_move > worth_threads / max(lists.entry_cost(), 1) {
     squeeze_on_threads(edit lists, mask)
   } else {
     lists.squeeze(mask)
