@@ -43,3 +43,18 @@ appends="var pool = Pool($ships, share)
 build "$plain" "$appends"
 [ "$(tmp/misuse/main)" = 1 ]
 refused "$ruled" "$appends" "$no_where"
+
+# Wherever the record is among the lists, making the pool is enough, so no other call can matter.
+fleet='
+data Fleet { name: List<Text>, ships: Ships }'
+named="Fleet { name: [], ships: $ships }"
+for lists in "$ships" "$named" "(List<u8>(), $ships)" "($named, List<u8>())"; do
+  for pool in "Pool($lists, share)" "Pool.numbered($lists, share, 1)"; do
+    makes="pool = $pool; Console.print(\"{pool.size()}\")"
+    build "$plain$fleet" "$makes" || { cat tmp/misuse/log; exit 1; }
+    refused "$ruled$fleet" "$makes" "$no_where"
+  done
+done
+
+refused "$ruled
+const pool = Pool.numbered($ships, share, 1)" 'Console.print("{pool.size()}")' "$no_where"
