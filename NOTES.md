@@ -28,7 +28,7 @@
 - Handles are tracked in blocks of up to 64 neighboring entries, and a pool can have 2^32 - 1 blocks. `handle_at` then fails with `TooManyHandles`, and changes nothing.
 - The lists are registered when the pool is made, and no list can be added later.
 - Every field of the record is swept, unless the caller's own `is Lists` line says to `skip` it.
-- A record of lists can't have a `where`, since a sweep changes its lists one at a time. A program that sweeps one doesn't build.
+- A record of lists can't have a `where`, even if it's nested, since the pool changes its lists one at a time. A program that makes a pool of one, or has a report sweep one, doesn't build.
 - A sweep doesn't give the lists' spare memory back, since new entries usually need it. Only `trim` does.
 - `trim` frees the spare room of every registered list and of the pool's own records, but not the room inside an item, or in a field that's skipped. It's never refused, even if a list has the wrong size.
 - After a wave has been swept out entirely, a trimmed pool holds at most 64 KB more than it did before the wave. It may keep more if some of the wave remains, or if I've taken handles to other entries since the wave began.

@@ -207,7 +207,7 @@ The claims are on the calls in dense_pool.stet and report.stet, and proved.stet 
 - Empty slots of handles are used before new ones are added.
 - All that's said of the memory that `trim` frees and keeps, since a proof can't see spare room. test/memory.sh weighs pools around waves of five million, to the byte.
 - A slot wears out slowly, by one of its 67 million uses for each block that it holds. Frequent trims age only the slots that are used, and a busy slot doesn't age its neighbors.
-- A record with a `where`, or an item of a `shared` type, doesn't build. For now, the `where` is only caught in a program that sweeps. In any other, `append` can panic on it (REVIEWS.md).
+- A program that makes a pool of a record with a `where` doesn't build, even if that's nested. Nor does one that sweeps items of a `shared` type.
 
 The tests also compare the pool and its reports with a plain list of rows on generated steps, and the shuffles with a plain loop on every mask of a row. They try two pools with each other's handles after each generated step. They reach `TooManyHandles` with a table of one or two blocks. test/large.sh takes a million entries of every item type, and then every size up to 520, through the real vector instructions and threads, with and without AVX-512. It does the same with reports. `fate` has no loop, but no claim is about its time.
 

@@ -214,6 +214,7 @@ every record of Lists is Lists {
   }
 
   fn find_wrong_size(self, expected: Size) -> WrongSize? {
+    _ = has_no_rules<Self>  // Lists' sizes are checked before they're registered or changed.
     for part in Self {
       if self[part].find_wrong_size(expected) is some(wrong) {
         field: Text = if part.name.is_empty() { "{part.index}" } else { part.name }
@@ -238,7 +239,6 @@ every record of Lists is Lists {
   }
 
   fn squeeze(edit self, mask: Mask) -> Self {
-    _ = has_no_rules<Self>
     Self { for part => self[part].squeeze(mask) } catch _ { panic("has_no_rules refuses rules") }
   }
 
@@ -279,7 +279,8 @@ every record of Lists is Lists {
 }
 
 // The lists change one at a time, so a rule such as `where x.size == y.size` would panic partway
-// through a sweep. Naming this constant turns that into an error when the program is built.
+// through an append or a sweep. Naming this constant turns that into an error when the program is
+// built.
 const has_no_rules<R: record of Lists>: Bool = refuse_rules<R>()
 
 fn refuse_rules<R: record of Lists>() -> Bool fails Refused {

@@ -58,3 +58,7 @@ done
 
 refused "$ruled
 const pool = Pool.numbered($ships, share, 1)" 'Console.print("{pool.size()}")' "$no_where"
+
+# A report sweeps lists that no pool has seen.
+refused "$ruled" "var pool = Pool(List<u8>(), share), outside = $ships
+  _ = pool.sweep_with_report().1.squeeze(edit outside)" "$no_where"
