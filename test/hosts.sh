@@ -1,0 +1,54 @@
+#!/bin/sh
+# A library that imports the package can pass its failures on to a host in any language.
+set -e
+package=$PWD
+hosts=$package/tests/hosts
+project=$(mktemp -d)
+trap 'rm -rf "$project"' EXIT
+cd "$project"
+
+# It has to be another project, since this one can export from its own private modules.
+stet new . tool empty > /dev/null
+stet add "$package" games/dense_pool > /dev/null 2>&1
+sed 's|^import dense_pool|import games/dense_pool|' "$hosts/failures.stet" > src/failures.stet
+
+# Builds src/$1.stet for each host, into out/$1/HOST.
+build() {
+  for host in python rust go c js wasm; do
+    stet build "src/$1.stet" --lib $host -o "out/$1/$host" > log 2>&1 || { cat log; exit 1; }
+  done
+}
+
+# Whether the command runs. A machine that lacks a host's tools skips calling from that host.
+has() { "$@" > /dev/null 2>&1 || { echo "there's no $1" | tee -a "${SKIP_FILE:-log}"; false; }; }
+
+build failures
+cd out/failures
+
+if has python3 --version; then
+  python3 -m zipfile -e python/*.whl python
+  PYTHONPATH=python python3 -B "$hosts/failures.py"
+fi
+
+if has cargo --version; then
+  mkdir rust/examples
+  cp "$hosts/failures.rs" rust/examples/host.rs
+  (cd rust && cargo run --quiet --offline --example host)
+fi
+
+if has go version; then
+  mkdir go/host
+  cp "$hosts/failures.go" go/host
+  (cd go && GOCACHE=$project/cache go run ./host)
+fi
+
+if has cc --version; then
+  cc -iquote c "$hosts/failures.c" c/libfailures.a -pthread -o c/host
+  c/host
+fi
+
+# The system's own node comes first, since that's what a host would run.
+PATH=$(getconf PATH):$PATH
+if has node --version; then
+  for host in js wasm; do node "$hosts/failures.mjs" $host/index.js; done
+fi
