@@ -22,6 +22,23 @@ build() {
 # Whether the command runs. A machine that lacks a host's tools skips calling from that host.
 has() { "$@" > /dev/null 2>&1 || { echo "there's no $1" | tee -a "${SKIP_FILE:-log}"; false; }; }
 
+# Any type that the package offers can cross to a host, unless it's generic. The names come from
+# its source, so a type that's added later is tried too.
+echo 'import games/dense_pool' > src/types.stet
+for type in $(sed -nE 's/^pub (type|data) ([A-Za-z]+) .*/\2/p' "$package/dense_pool.stet"); do
+  name=$(echo "$type" | tr A-Z a-z)
+  echo "export fn pass_$name(take value: dense_pool.$type) -> dense_pool.$type { value }"
+done >> src/types.stet
+grep -q WrongSize src/types.stet
+build types
+
+# The inner workings stay private.
+for name in handles.HandleTable links.relink lists.check_size moves.Moves; do
+  printf 'import games/dense_pool/%s { %s }\nfn main() {}\n' ${name%.*} ${name#*.} > src/main.stet
+  if stet check src/main.stet > log 2>&1; then echo "$name can be imported"; exit 1; fi
+  grep -qF 'private to its package' log || { cat log; exit 1; }
+done
+
 build failures
 cd out/failures
 
