@@ -57,6 +57,7 @@ demo/main.stet is a larger example, a fountain of sparks: `stet build demo/main.
   - `Pool(…)` draws the number, so two pools are mistaken for each other by a chance of 1 in 2^63 - 1. If you provide `Random` yourself, it mustn't repeat its draws, as it would if each level began with the same seed.
   - Pools from `Pool.numbered` are always told apart if their numbers differ. Keeping them different is your job.
   - A copy counts as the same pool, and a handle that was taken before the copy works in both. One that's taken afterwards is only good in the one that gave it, so it may find a stranger if you go back to an older copy.
+- **A library of yours can pass any of the pool's failures on to its host,** with their fields, in Python, Rust, Go, C, JavaScript or Wasm. A `Share` or a `Fate` can cross too.
 
 ## Following a sweep
 

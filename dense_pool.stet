@@ -12,6 +12,7 @@ import ./lists as parallel { check_size, common_size, is_joined, is_swept }
 import ./marks { Marks, survivors_fit }
 import ./mask { Mask }
 import ./moves { Moves }
+import ./outcomes
 import ./report
 import ./share
 import ./threads { squeeze_all }
@@ -23,15 +24,15 @@ pub trait Lists = parallel.Lists
 // What a report can rewrite as a link: an Int or a u32.
 pub trait Link = links.Link
 
-pub type BadLink = links.BadLink
+pub type BadLink = outcomes.BadLink
 pub type DeadHandle<L> = report.DeadHandle<L>
-pub type Fate = moves.Fate
-pub type LostIsPosition = links.LostIsPosition
-pub type NoSuchPosition = moves.NoSuchPosition
+pub type Fate = outcomes.Fate
+pub type LostIsPosition = outcomes.LostIsPosition
+pub type NoSuchPosition = outcomes.NoSuchPosition
 pub type Report<L> = report.Report<L>
 pub type Share = share.Share
-pub type TooManyHandles = handles.TooManyHandles
-pub type WrongSize = parallel.WrongSize
+pub type TooManyHandles = outcomes.TooManyHandles
+pub type WrongSize = outcomes.WrongSize
 
 // Follows one entry as sweeps move it. It can be copied, compared, used as a key and kept in the
 // pool's own lists. The L keeps it from pools of another type, and it's gone in any pool that was

@@ -9,11 +9,12 @@ import ./bits { counts_all_ones, deposit, ones_below, ones_grow, rank, select }
 import ./marks { Marks, counts_all_holes, counts_grow, places_below }
 import ./mask { Mask, word_bits }
 import ./moves { Moves }
+import ./outcomes { TooManyHandles }
 import ./shelf { Generation, Shelf, last_generation }
 
 part proofs/handles, proofs/dead_tickets
 
-const max_blocks = u32.max_value()
+pub const max_blocks = u32.max_value()
 const all_lanes = u64.max_value()
 const row_size = 32
 
@@ -78,12 +79,6 @@ pub type HandleTable {
       if (old self).has_expired(ticket) { @has_expired(ticket) }
     }
   }
-
-pub data TooManyHandles {}
-
-TooManyHandles is Shown {
-  fn text(self) -> Text { "the pool's handles already fill {max_blocks} blocks" }
-}
 
 pub fn HandleTable.new(max_slots: u32 = max_blocks) -> HandleTable { HandleTable { max_slots } }
 

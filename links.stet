@@ -1,6 +1,7 @@
 // Rewrites lists of positions after a sweep.
 import ./marks { Marks }
 import ./moves { Moves }
+import ./outcomes { BadLink, LostIsPosition }
 
 // The types that a link can have.
 pub trait Link: Plain + Copy {
@@ -32,24 +33,6 @@ u32 is Link {
   }
 
   fn moved_back(self, steps: Size) -> u32 { u32(Int(self) - steps) }
-}
-
-// The value that was to mean "lost" was a position, so a link that has it could mean either.
-pub data LostIsPosition { lost: Int }
-
-LostIsPosition is Shown {
-  fn text(self) -> Text {
-    "{@lost} can't mean a lost link, since it was a position in the pool"
-  }
-}
-
-// The link at `index` is the first that's neither lost nor a position from before the sweep.
-pub data BadLink { index: Size, value: Int }
-
-BadLink is Shown {
-  fn text(self) -> Text {
-    "link {@index} is {@value}, which is neither lost nor a position that was in the pool"
-  }
 }
 
 // Returns the indices of the links that it changed to `lost`.

@@ -3,18 +3,8 @@
 import type_parts { Refused }
 import ./marks { Marks }
 import ./mask { Mask }
+import ./outcomes { WrongSize }
 import ./squeeze { Item, is_copied, is_split }
-
-// A list has `size` items, where the others or the pool have `expected`. `list` is the name of its
-// field, such as "position.x", and is empty if the list isn't in a record.
-pub data WrongSize { list: Text, size: Size, expected: Size }
-
-WrongSize is Shown {
-  fn text(self) -> Text {
-    name = if @list.is_empty() { "the list" } else { "the list {@list}" }
-    "{name} has {@size.with_noun("item", "items")}, and should have {@expected}"
-  }
-}
 
 pub trait Lists: Owned edits, builds {
   else "A pool holds a List, or a `data` record or tuple whose fields are all Lists or such records."

@@ -2,18 +2,7 @@
 import ./bits { rank }
 import ./marks { Marks, counts_all_holes, counts_holes, holes_fit, places_below }
 import ./mask { Mask, section_size, word_bits }
-
-// A survivor has a new position, and a removed entry has a place among the removed ones.
-pub type Fate = kept(Size) | removed(Size)
-
-// The pool had `size` entries before the sweep, and none of them was at `position`.
-pub data NoSuchPosition { position: Int, size: Size }
-
-NoSuchPosition is Shown {
-  fn text(self) -> Text {
-    "there was no position {@position} in a pool of {@size.with_noun("entry", "entries")}"
-  }
-}
+import ./outcomes { Fate, NoSuchPosition }
 
 pub type Moves {
   pub readonly mask: Mask,

@@ -1,9 +1,10 @@
 // Lets what a caller keeps outside a pool follow a sweep.
 import ./dense_pool { Handle }
-import ./links as linking { BadLink, Link, LostIsPosition, are_cut, are_relinked, can_relink }
-import ./lists { Lists, WrongSize, check_size, is_swept }
+import ./links as linking { Link, are_cut, are_relinked, can_relink }
+import ./lists { Lists, check_size, is_swept }
 import ./marks { Marks }
-import ./moves { Fate, Moves, NoSuchPosition, is_fate, lists_holes }
+import ./moves { Moves, is_fate, lists_holes }
+import ./outcomes { BadLink, Fate, LostIsPosition, NoSuchPosition, WrongSize }
 import ./threads { squeeze_all }
 
 // A handle that was taken to a removed entry, and that entry's place among the removed ones.

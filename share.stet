@@ -1,5 +1,8 @@
 // The rule for when a sweep is worth its cost.
 
+// A library for Python, Rust or Go couldn't take a Share from a private module.
+pub module
+
 // A share of a pool's entries. It's an exact fraction, so no rounding can start a sweep early.
 pub data Share { parts: u32, whole: u32 } where 0 < whole, parts <= whole
 
