@@ -73,3 +73,47 @@ fn weigh(size: Size, handles: Size, wave: Wave, stage: Stage, ballast: Size) -> 
   if stage is :trimmed { pool.trim() }
   List.filled(ballast, u8(0)).size + pool.size()
 }
+
+type Visit = no_wave | bare_wave | held_wave  // A held wave has a handle to each entry.
+
+// Ten entries come at each step, with handles, and die 100 steps later. Their ids count from 0. A
+// wave comes at step 200, and dies at step 203. `keep` is given the handles that come ten at a
+// step.
+fn play(steps: Size, trim_every: Size, visit: Visit, keep: fn(Handle<Sparks>)) -> Pool<Sparks> {
+  var pool = pool_of(0)
+  for step in 1..=steps {
+    first = pool.append(sparks((step - 1) * 10, 10))
+    for at in first..pool.size() { keep(pool.handle_at(at)) }
+    if step == 200 and visit is not :no_wave {
+      start = pool.append(sparks(-wave_size, wave_size))
+      if visit is :held_wave {
+        for at in start..pool.size() { _ = pool.handle_at(at) }
+      }
+    }
+
+    pool.mark_where((lists, at) => {
+      if lists.id[at] < 0 { step == 203 } else { lists.id[at] < (step - 100) * 10 }
+    })
+
+    _ = pool.sweep_if_due()
+    if step % trim_every == 0 { pool.trim() }
+  }
+
+  pool
+}
+
+test "in a game with a wave and trims, only the last 100 steps' handles find entries" {
+  var held = List<Handle<Sparks>>()
+  pool = play(6000, 600, each(:bare_wave, :held_wave), handle => held.push(handle))
+  expect held.size == 60_000
+  for id, handle in held {
+    expect pool.find(handle).map(at => pool.lists.id[at])
+      == if id < 59_000 { none } else { some(id) }
+  }
+}
+
+// Like `weigh`, for the pool that a game ends with.
+fn weigh_game(steps: Size, trim_every: Size, visit: Visit, ballast: Size) -> Int {
+  pool = play(steps, trim_every, visit, _ => {})
+  List.filled(ballast, u8(0)).size + pool.size()
+}
