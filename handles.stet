@@ -31,6 +31,8 @@ type Block { present: u64, start: Size, generation: Generation }
 
 fn Block.end(self) -> Int { @start + @present.count_ones() }
 
+fn Block.is_vacant(self) -> Bool { @present == 0 and @generation < last_generation }
+
 fn Block.ticket(self, slot: u32, lane: Lane64) -> Ticket {
   Ticket { slot, stamp: @generation * word_bits + u32(lane) }
 }
@@ -79,6 +81,9 @@ pub type HandleTable {
       if (old self).has_expired(ticket) { @has_expired(ticket) }
     }
   }
+
+  // A new block never keeps a trim from freeing a slot that it could have had instead.
+  claim every pub method { are_filled_from_below(old @slots, @slots) }
 
 pub fn HandleTable.new(max_slots: u32 = max_blocks) -> HandleTable { HandleTable { max_slots } }
 
@@ -364,6 +369,7 @@ inline fn hole_lanes(slots: [Block], row: [u32], mask: Mask) -> [u64; row_size] 
 // Frees all that the table can do without. No block changes its slot, which its tickets name.
 pub fn HandleTable.trim(edit self) {
   claim @is_trimmed_from(old self)
+  claim if @slots.last() is some(block) { block.present != 0 }
 
   while @order.last() is some(slot) and (@slots[slot].present & @taken[slot]) == 0 {
     invariant @is_trimmed_from(old self)
@@ -494,6 +500,15 @@ spec fn are_vacant(vacant: [u32], slots: [Block]) -> Bool {
 spec fn none_is_lost(slots: [Block], in_use: [u32], vacant: [u32]) -> Bool {
   every slot, block in slots {
     is_listed(slot, in_use) or is_listed(slot, vacant) or block.generation == last_generation
+  }
+}
+
+// Whether no vacant slot comes before one that has come into use.
+spec fn are_filled_from_below(before: [Block], after: [Block]) -> Bool {
+  every slot, block in after {
+    if block.present != 0 and (slot >= before.size or before[slot].present == 0) {
+      every lower in 0..slot { not after[lower].is_vacant() }
+    }
   }
 }
 

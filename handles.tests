@@ -171,3 +171,48 @@ test "trimming frees the blocks after the last ticket, and keeps those before it
   expect table.ticket_for(position) == kept and table.ticket_for(1000) != dead
   expect table.find(kept) == position and table.find(dead) is none
 }
+
+// An entry is excused if it may keep a wave's memory.
+data Entry { last_round: Int, is_excused: Bool }
+
+type Round = Int where 0 <= it < 10
+
+// Entries come and go in every round, and live for up to 12. The wave grows from its first round to
+// its last, and is then swept out. Entries of that time are excused, and so are the next 64.
+test "with no excused entry left, a trim keeps no more slots than were needed without the wave" (
+  first_round: Round,
+  stay: Round,
+  seed: u32,
+  trims_early: Bool,
+) {
+  var rng = random.new(seed), table = HandleTable(), entries = List<Entry>()
+  var excuses = 0, most_blocks = 0
+  last_round = first_round + stay
+  for round in 0..60 {
+    has_wave = first_round <= round <= last_round
+    if has_wave {
+      entries.grow_by(1 + rng.below(3000), Entry { last_round, is_excused: true })
+      excuses = 64
+    }
+
+    for _ in 0..rng.below(100) {
+      entries.push(Entry { last_round: round + rng.below(12), is_excused: excuses > 0 })
+      if not has_wave and excuses > 0 { excuses -= 1 }
+      if rng.below(4) == 0 { _ = table.ticket_for(entries.size - 1) }
+    }
+
+    if not has_wave { most_blocks = max(most_blocks, table.order.size) }
+
+    var marks = Marks(entries.size)
+    _ = marks.add_where(at => entries[at].last_round <= round)
+    table.follow_sweep(Mask(marks))
+    entries.retain(entry => entry.last_round > round)
+
+    if trims_early and rng.below(3) == 0 { table.trim() }
+    if not entries.any(entry => entry.is_excused) {
+      var trimmed = copy table
+      trimmed.trim()
+      expect trimmed.slots.size <= most_blocks
+    }
+  }
+}
