@@ -1,5 +1,8 @@
 # Notes
 
+## Open question
+Do other entries that are scattered all through a wave count as part of it? I've taken it that they do. Say one entry in every 64 of a wave's run is an ordinary one, and they outlast the wave. They hold all of its slots, so entries that come before they're gone get higher ones, and keep the wave's 2.5 MB until they've been swept out too. That's more than "the next 64". It takes over 1,500 such entries to pass 64 KB. Ruling it out needs a table of handles with gaps, which would slow `find`.
+
 ## Rules that must always hold
 1. Survivors keep their order, and each keeps all of its own values, in every list.
 2. Every entry that I mark comes back from a sweep exactly once, with its own values, and no other entry does.
@@ -31,7 +34,7 @@
 - A record of lists can't have a `where`, even if it's nested, since the pool changes its lists one at a time. A program that makes a pool of one, or has a report sweep one, doesn't build.
 - A sweep doesn't give the lists' spare memory back, since new entries usually need it. Only `trim` does.
 - `trim` frees the spare room of every registered list and of the pool's own records, but not the room inside an item, or in a field that's skipped. It's never refused, even if a list has the wrong size.
-- After a wave has been swept out entirely, a trimmed pool holds at most 64 KB more than it did before the wave. It may keep more if some of the wave remains, or if I've taken handles to other entries since the wave began.
+- After a wave has been swept out entirely, a trimmed pool holds at most 64 KB more than it did before the wave. That's so in JavaScript too, and if the game has gone on, it's 64 KB more than with no wave. Only entries that were appended while the wave was in the pool, and at most the next 64, may keep its memory until they've been swept out.
 - The rules on handles hold however often I trim. Rule 7 outranks the 64 KB: the pool remembers just which slots of handles are worn out, though thousands of those could take more.
 - A sweep with a report sweeps or refuses exactly when the plain form would. Only a sweep gives a report, even one with no holes.
 - A report stays true of its own sweep, whatever happens to the pool, and can be used any number of times.

@@ -122,16 +122,18 @@ A report stays true whatever happens to the pool, and you can use it any number 
 
 Sweeps keep their spare room, since new entries usually need it. `trim()` frees it, in every registered list and in the pool's own records of marks and handles. It isn't a sweep, so nothing moves and holes stay. A text or a list inside an item keeps its room. You can trim at any time, even if a list has the wrong size.
 
-**After a wave has been swept out entirely, a trimmed pool holds at most 64 KB more than it did before the wave.** The table has what a pool of 1,000 entries holds, with three lists of F32s, one of Ints and a handle to each entry. The wave is five million more, all with handles. test/memory.sh prints these.
+**After a wave has been swept out entirely, a trimmed pool holds at most 64 KB more than it did before the wave,** within the limit below. That's so in a JavaScript build too, once the host has collected its garbage. The table has what a pool of 1,000 entries holds, with three lists of F32s, one of Ints and a handle to each entry. The wave is five million more, all with handles. test/memory.sh prints these.
 
 | When | Bytes |
 |-|-:|
 | Before the wave | 21,640 |
-| After it's swept out | 134,791,168 |
+| After it's swept out | 134,283,264 |
 | After a trim | 21,648 |
-| After a trim, if the wave's last entry remains | 2,834,165 |
+| After a trim, if the wave's last entry remains | 2,538,053 |
 
-- **If some of the wave remains, or you've taken handles to other entries since it began, the pool may keep up to 40 bytes for each block that it had at its peak.** That's about 3 MB for a wave of five million. A block tracks 64 neighboring entries, less those that have been swept out, and blocks cover every entry up to the last that has a handle. Each has a *slot* in a table, which its handles name, so the table can't shrink past a slot that's in use. Trim again when those entries are gone.
+- **Entries that were appended while the wave was in the pool, and at most the next 64, may keep its memory until they've been swept out.** After that, the next trim gives it back, though you've gone on taking handles, and whether or not you trimmed before. The pool then holds at most 64 KB more than it would have with no wave.
+- **What they keep is up to 40 bytes for each block that the pool had at its peak,** or about 3 MB for a wave of five million. A block tracks 64 neighboring entries, less those that have been swept out, and blocks cover every entry up to the last that has a handle. Each has a *slot* in a table, which its handles name, so the table can't shrink past a slot that's in use. A new block takes the lowest slot that's free.
+- **Entries that are scattered all through a wave count as part of it,** since each keeps one of its blocks in use. If over 1,500 of those outlast the rest, the wave is in the pool until they've been swept out too.
 - **Besides that,** a trimmed pool keeps a byte an entry, and up to 8 KB by which dead handles stay gone when the table grows again. A slot wears out after some 67 million blocks. If over 500 have, each may take 16 bytes more, even beyond the 64 KB.
 - **Trimming after that wave takes about 0.6 ms,** and 5 microseconds if there's nothing to free (bench/trim.stet). It moves each list that has spare room, and holds both allocations meanwhile. The next append moves them again, so trim after a wave and not on every step.
 
@@ -187,6 +189,7 @@ A report keeps a quarter of a byte for each entry, 9 bytes for each removed one 
 - **Dead handles.** A report has just the handles that `handle_at` returned for the entries that its sweep removed, once each, with their places and in that order.
 - **Handles don't run out early,** unless billions of slots wear out. `handle_at` succeeds at the first 2^32 - 1 positions, less one for each worn-out slot in the table of handles. Trimming wears out no slot, though it may shorten a slot's life. How long a slot lasts is only tested.
 - **Trimming** changes no entry, position, mark or count. Each handle that you took finds what it did, a dead one stays gone when the pool grows again, and an entry's new handles equal its old ones. `trim` can't fail.
+- **Slots.** A new block leaves no empty slot below its own, apart from worn-out ones, and a trim drops every slot after the last that's in use. How many bytes that frees is only tested.
 - **No crash or hang.** Given a position inside the pool, and enough memory, the calls end without a panic, even with resized lists or another pool's handle. A report's `fate`, `squeeze` and `relink` do so for any position, lists or links. `mark_where` and `Pool(…)` have limits, which are below.
 
 The claims are on the calls in dense_pool.stet and report.stet, and proved.stet has some that span several calls. `stet prove --list-claims` lists them.
@@ -205,8 +208,8 @@ The claims are on the calls in dense_pool.stet and report.stet, and proved.stet 
 - `WrongSize` names the right list, and gives its size. `sweep_if_due` gives the same one as `sweep`.
 - `mark_where` asks about each entry once, in order, and marks by the answers even if the test changes something.
 - `NoSuchPosition` and `LostIsPosition` give the value that was refused.
-- Empty slots of handles are used before new ones are added.
-- All that's said of the memory that `trim` frees and keeps, since a proof can't see spare room. test/memory.sh weighs pools around waves of five million, to the byte.
+- All that's said of the memory that `trim` frees and keeps, since a proof can't see spare room. test/memory.sh weighs pools around waves of five million, to the byte, and games that go on taking handles. test/javascript.sh weighs a JavaScript host, which no proof covers.
+- A library can pass the failures on. test/hosts.sh builds one for all six hosts, and gets each failure in each, except `TooManyHandles`, which is only built.
 - A slot wears out slowly, by one of its 67 million uses for each block that it holds. Frequent trims age only the slots that are used, and a busy slot doesn't age its neighbors.
 - A program that makes a pool of a record with a `where` doesn't build, even if that's nested. Nor does one that sweeps items of a `shared` type.
 

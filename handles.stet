@@ -11,6 +11,7 @@ import ./mask { Mask, word_bits }
 import ./moves { Moves }
 import ./outcomes { TooManyHandles }
 import ./shelf { Generation, Shelf, last_generation }
+import ./vacancies { Vacancies, counts_up_to, counts_vacancies }
 
 part proofs/handles, proofs/dead_tickets
 
@@ -43,7 +44,7 @@ pub data DeadTicket { ticket: Ticket, place: Size }
 // Blocks are only added when a handle is asked for, so a pool that has none pays nothing for them.
 pub type HandleTable {
   slots: List<Block> = [],
-  vacant: List<u32> = [],
+  vacant: Vacancies = Vacancies(),
 
   // For each slot, the lanes whose tickets were given out. Only a report and a trim read them, so
   // they're kept out of the blocks, which `find` and every sweep have to load.
@@ -68,7 +69,7 @@ pub type HandleTable {
   claim is_directory(@directory, @slots, @order, @covered)
   claim @directory.size == @covered.ceil_div(word_bits)
   claim are_vacant(@vacant, @slots)
-  claim @order.size + @vacant.size <= @slots.size
+  claim @order.size + @vacant.count <= @slots.size
   claim @slot_count() <= @max_slots
   claim @taken.size == @slots.size
 
@@ -82,7 +83,7 @@ pub type HandleTable {
     }
   }
 
-  // A new block never keeps a trim from freeing a slot that it could have had instead.
+  // A new block takes the lowest slot that it can, so it keeps as few as possible from a trim.
   claim every pub method { are_filled_from_below(old @slots, @slots) }
 
 pub fn HandleTable.new(max_slots: u32 = max_blocks) -> HandleTable { HandleTable { max_slots } }
@@ -135,21 +136,28 @@ pub inline fn HandleTable.ticket_for(edit self, position: Size) -> Ticket fails 
   block.ticket(slot, lane)
 }
 
-fn HandleTable.spare_slots(self) -> Int { @vacant.size + @max_slots - @slots.size - @shelf.worn }
+fn HandleTable.spare_slots(self) -> Int { @vacant.count + @max_slots - @slots.size - @shelf.worn }
 
 fn HandleTable.add_block(edit self) {
   proved require @spare_slots() > 0
   claim @covered == old @covered + word_bits and @keeps_tickets_of(old self)
   claim @spare_slots() == old @spare_slots() - 1 and @has_same_taken(old self)
+  claim are_filled_from_below(old @slots, @slots)
 
-  while @vacant.is_empty() and not @shelf.is_empty() {
+  while @vacant.count == 0 and not @shelf.is_empty() {
     invariant @spare_slots() == old @spare_slots() and @covered == old @covered
     decreases @shelf.generations().size
 
     @unshelve_slot()
   }
 
-  slot = @vacant.pop() else add_slot(edit @slots, edit @taken, generation: 0)
+  proof counts_vacancies(@vacant)
+  slot = if @vacant.count > 0 {
+    @vacant.take_lowest()
+  } else {
+    add_slot(edit @slots, edit @taken, generation: 0)
+  }
+
   spec (slots, order, directory, covered) = (@slots, @order, @directory, @covered)
   generation = @slots[slot].generation + 1
   @slots[slot] = Block { present: all_lanes, start: @covered, generation }
@@ -168,7 +176,7 @@ fn HandleTable.unshelve_slot(edit self) {
 
   generation = @shelf.pop()
   slot = add_slot(edit @slots, edit @taken, generation)
-  if generation < last_generation { @vacant.push(slot) }
+  if generation < last_generation { @vacant.add(slot) }
 }
 
 fn add_slot(edit slots: List<Block>, edit taken: List<u64>, generation: Generation) -> u32 {
@@ -282,7 +290,7 @@ pub fn HandleTable.follow_sweep(edit self, mask: Mask) {
   for index in first..@order.size {
     invariant are_following(old self, dropped, @slots, mask.marks, index, start)
     invariant first <= kept <= index and @order.size == old @order.size
-    invariant kept + @vacant.size <= index + old @vacant.size
+    invariant kept + @vacant.count <= index + old @vacant.count
     invariant every later in index..@order.size { @order[later] == (old @order)[later] }
     invariant is_relinking(
       @slots,
@@ -307,8 +315,8 @@ pub fn HandleTable.follow_sweep(edit self, mask: Mask) {
       proof block_is_kept(slots, order, directory, vacant, start, pending, block)
       start = block.end()
     } else {
-      proof block_is_freed(slots, order, directory, vacant, start, pending, block)
-      if block.generation < last_generation { @vacant.push(slot) }
+      if block.generation < last_generation { @vacant.add(slot) }
+      proof block_is_freed(slots, order, directory, vacant, start, pending, block, @vacant)
     }
   }
 
@@ -381,7 +389,6 @@ pub fn HandleTable.trim(edit self) {
   @shelve_empty_slots()
   @shelf.trim()
   @slots.shrink_to_fit()
-  @vacant.shrink_to_fit()
   @taken.shrink_to_fit()
   @order.shrink_to_fit()
   @directory.shrink_to_fit()
@@ -396,7 +403,7 @@ fn HandleTable.free_last_block(edit self) {
   proof chain_is_sorted(@slots, @order, @covered)
   slot = @order.remove(@order.size - 1)
   @slots[slot].present = 0
-  if @slots[slot].generation < last_generation { @vacant.push(slot) }
+  if @slots[slot].generation < last_generation { @vacant.add(slot) }
   @covered = @slots[slot].start
   @directory.truncate(@covered.ceil_div(word_bits))
 }
@@ -415,19 +422,20 @@ fn HandleTable.shelve_empty_slots(edit self) {
   proof listed_slots_fit(@slots, @order, @vacant, @covered)
 }
 
-// The lowest comes last, and is used first, so that a later trim can free the higher ones.
-fn vacant_slots(slots: [Block]) -> List<u32> {
+fn vacant_slots(slots: [Block]) -> Vacancies {
   proved require slots.size <= max_blocks
   claim are_vacant(result, slots)
   claim every slot, block in slots {
-    block.present != 0 or block.generation == last_generation or is_listed(slot, result)
+    block.present != 0 or block.generation == last_generation or result.has(slot)
   }
 
-  var vacant = List<u32>()
-  for slot, block in reverse slots {
-    invariant are_vacant(vacant, slots) and every listed in vacant { listed >= slot }
+  var vacant = Vacancies()
+  for slot, block in slots {
+    invariant vacant.count <= slot and every each: Int {
+      vacant.has(each) == (0 <= each < slot and slots[each].is_vacant())
+    }
 
-    if block.present == 0 and block.generation < last_generation { vacant.push(u32(slot)) }
+    if block.is_vacant() { vacant.add(u32(slot)) }
   }
 
   vacant
@@ -489,17 +497,17 @@ spec fn is_directory(directory: [u32], slots: [Block], order: [u32], end: Int) -
   }
 }
 
-// Whether these slots are all different, are empty and have a generation left.
-spec fn are_vacant(vacant: [u32], slots: [Block]) -> Bool {
-  are_distinct(vacant) and every slot in vacant {
-    slot < slots.size and slots[slot].present == 0 and slots[slot].generation < last_generation
+// Whether these slots are empty and have a generation left.
+spec fn are_vacant(vacant: Vacancies, slots: [Block]) -> Bool {
+  every slot: Int {
+    if vacant.has(slot) { 0 <= slot < slots.size and slots[slot].is_vacant() }
   }
 }
 
 // Whether each slot is in use, is vacant or has reached its last generation.
-spec fn none_is_lost(slots: [Block], in_use: [u32], vacant: [u32]) -> Bool {
+spec fn none_is_lost(slots: [Block], in_use: [u32], vacant: Vacancies) -> Bool {
   every slot, block in slots {
-    is_listed(slot, in_use) or is_listed(slot, vacant) or block.generation == last_generation
+    is_listed(slot, in_use) or vacant.has(slot) or block.generation == last_generation
   }
 }
 

@@ -119,7 +119,7 @@ test "slots that come back after a trim revive no ticket" {
   for blocks in [5, 2, 8, 1, 8] {
     earlier.append(table.pass_wave(blocks))
     table.trim()
-    expect table.slots.is_empty() and table.vacant.is_empty()
+    expect table.slots.is_empty() and table.vacant.count == 0
   }
 
   for position in 0..10 * word_bits { expect not earlier.has(table.ticket_for(position)) }
@@ -215,4 +215,21 @@ test "with no excused entry left, a trim keeps no more slots than were needed wi
       expect trimmed.slots.size <= most_blocks
     }
   }
+}
+
+// This is the limit that README.md gives for entries that are scattered through a wave.
+test "a block that's made while stragglers hold all of a wave's slots keeps them until it's gone" {
+  var table = HandleTable(), marks = Marks(100 * word_bits)
+  _ = table.ticket_for(marks.size() - 1)
+  _ = marks.add_where(at => at % word_bits != 0)
+  table.follow_sweep(Mask(marks))
+  later = table.ticket_for(100)
+  table.follow_sweep(all_holes(100))
+  table.trim()
+  expect table.slots.size == 101 and table.find(later) == 0
+
+  newest = table.ticket_for(word_bits)
+  table.follow_sweep(all_holes(word_bits))
+  table.trim()
+  expect table.slots.size == 1 and table.find(newest) == 0
 }

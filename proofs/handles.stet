@@ -5,7 +5,7 @@ spec fn is_relinking(
   slots: [Block],
   order: [u32],
   directory: [u32],
-  vacant: [u32],
+  vacant: Vacancies,
   end: Int,
   pending: [u32],
 ) -> Bool {
@@ -17,7 +17,7 @@ spec fn is_relinking(
     and none_is_lost(slots, order + pending, vacant)
     and are_distinct(pending)
     and (every slot in pending {
-      slot < slots.size and not is_listed(slot, order) and not is_listed(slot, vacant)
+      slot < slots.size and not is_listed(slot, order) and not vacant.has(slot)
     })
     and every slot, block in slots {
       block.present == 0 or is_listed(slot, order) or is_listed(slot, pending)
@@ -117,7 +117,7 @@ proof fn block_is_kept(
   slots: [Block],
   order: [u32],
   directory: [u32],
-  vacant: [u32],
+  vacant: Vacancies,
   end: Int,
   pending: [u32],
   block: Block,
@@ -138,18 +138,21 @@ proof fn block_is_freed(
   slots: [Block],
   order: [u32],
   directory: [u32],
-  vacant: [u32],
+  vacant: Vacancies,
   end: Int,
   pending: [u32],
   block: Block,
+  freed: Vacancies,
 ) {
   require is_relinking(slots, order, directory, vacant, end, pending),
     pending.size > 0,
     pending[0] < slots.size
   require block.present == 0
+  require every slot: Int {
+    freed.has(slot) == (vacant.has(slot) or (slot == pending[0] and block.is_vacant()))
+  }
 
   spec after = slots.with_item_at(pending[0], block)
-  spec freed = if block.generation < last_generation { vacant + [pending[0]] } else { vacant }
 
   claim is_relinking(after, order, directory, freed, end, pending[1..])
 }
@@ -323,18 +326,21 @@ proof fn lane_is_inside(block: Block, lane: Lane64) {
 // Each block that's in use covers a position, and any other slot is vacant or worn out.
 proof fn slots_are_accounted_for(table: HandleTable) {
   claim table.slots.size + table.shelf.worn
-    <= table.covered + table.vacant.size + table.worn_slots()
+    <= table.covered + table.vacant.count + table.worn_slots()
 
   blocks_cover(table.slots, table.order, table.covered, table.order.size)
+  counts_up_to(table.vacant, u32(table.slots.size))
   counts_slots(table.slots, table.order, table.vacant, table.slots.size)
 }
 
-proof fn listed_slots_fit(slots: [Block], order: [u32], vacant: [u32], end: Int) {
-  require is_chain(slots, order, end), are_vacant(vacant, slots)
-  claim order.size + vacant.size <= slots.size
+proof fn listed_slots_fit(slots: [Block], order: [u32], vacant: Vacancies, end: Int) {
+  require is_chain(slots, order, end), are_vacant(vacant, slots), slots.size <= max_blocks
+  claim order.size + vacant.count <= slots.size
 
   chain_is_sorted(slots, order, end)
-  pigeonhole_in_range(order + vacant, slot => Int(slot), 0, slots.size)
+  counts_up_to(vacant, u32(slots.size))
+  spare = range_list(0, slots.size).filter(slot => vacant.has(slot))
+  pigeonhole_in_range(order.map(slot => Int(slot)) + spare, slot => slot, 0, slots.size)
 }
 
 proof fn blocks_cover(slots: [Block], order: [u32], end: Int, count: Int) {
@@ -344,11 +350,11 @@ proof fn blocks_cover(slots: [Block], order: [u32], end: Int, count: Int) {
   if count > 0 { blocks_cover(slots, order, end, count - 1) }
 }
 
-proof fn counts_slots(slots: [Block], in_use: [u32], vacant: [u32], end: Int) {
+proof fn counts_slots(slots: [Block], in_use: [u32], vacant: Vacancies, end: Int) {
   require none_is_lost(slots, in_use, vacant), 0 <= end <= slots.size
   claim end
     <= listed_below(in_use, end)
-      + listed_below(vacant, end)
+      + range_list(0, end).count(slot => vacant.has(slot))
       + slots[..end].count(block => block.generation == last_generation)
 
   if end > 0 { counts_slots(slots, in_use, vacant, end - 1) }

@@ -1,0 +1,58 @@
+// The vacant slots of a table of handles. The lowest is always used first, so that the table's end
+// empties after a wave and a trim can free it.
+import bitset { BitSet }
+
+part proofs/vacancies
+
+const slot_limit = 1 << 32
+
+pub type Vacancies {
+  set: BitSet = BitSet.new(),
+  pub readonly count: Size = 0,
+
+  // No vacant slot is lower than this, so a run of searches passes over the set only once.
+  floor: Size = 0,
+}
+  claim every slot: Int {
+    if @set.has(slot) { @floor <= slot < slot_limit }
+  }
+  claim @count == count_below(@set, slot_limit)
+
+pub fn Vacancies.new() -> Vacancies {
+  claim result.count == 0 and every slot: Int { not result.has(slot) }
+
+  Vacancies {}
+}
+
+pub inline fn Vacancies.add(edit self, slot: u32) {
+  proved require not @has(slot), @count <= u32.max_value()
+  claim @count == old @count + 1
+  claim every each: Int { @has(each) == ((old self).has(each) or each == slot) }
+
+  proof counts_vacancies(self)
+  @set.add(slot)
+  proof has_one_more(old @set, @set, slot)
+  @floor = if @count == 0 { slot } else { min(@floor, slot) }
+  @count += 1
+}
+
+pub fn Vacancies.take_lowest(edit self) -> u32 {
+  proved require @count > 0
+  claim (old self).has(result) and every lower in 0..result { not (old self).has(lower) }
+  claim @count == old @count - 1
+  claim every slot: Int { @has(slot) == ((old self).has(slot) and slot != result) }
+
+  proof counts_vacancies(self)
+  lowest = u32(@set.first_from(@floor) else panic("a slot is vacant"))
+  @set.remove(lowest)
+  proof has_one_more(@set, old @set, lowest)
+  @floor = lowest
+  @count -= 1
+  lowest
+}
+
+pub spec fn Vacancies.has(self, slot: Int) -> Bool { @set.has(slot) }
+
+spec fn count_below(set: BitSet, end: Int) -> Int {
+  range_list(0, end).count(slot => set.has(slot))
+}
