@@ -29,7 +29,6 @@ pub inline fn Vacancies.add(edit self, slot: u32) {
   claim @count == old @count + 1
   claim every each: Int { @has(each) == ((old self).has(each) or each == slot) }
 
-  proof counts_vacancies(self)
   @set.add(slot)
   proof has_one_more(old @set, @set, slot)
   @floor = if @count == 0 { slot } else { min(@floor, slot) }
@@ -42,7 +41,6 @@ pub fn Vacancies.take_lowest(edit self) -> u32 {
   claim @count == old @count - 1
   claim every slot: Int { @has(slot) == ((old self).has(slot) and slot != result) }
 
-  proof counts_vacancies(self)
   lowest = u32(@set.first_from(@floor) else panic("a slot is vacant"))
   @set.remove(lowest)
   proof has_one_more(@set, old @set, lowest)

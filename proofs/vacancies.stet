@@ -20,8 +20,6 @@ pub proof fn counts_vacancies(vacant: Vacancies) {
   claim if vacant.count > 0 {
     any slot in 0..slot_limit { vacant.has(slot) }
   }
-
-  count_range(range_list(0, slot_limit), slot => vacant.set.has(slot))
 }
 
 // The count can stop at any place that's past all of the vacant slots.
@@ -32,8 +30,5 @@ pub proof fn counts_up_to(vacant: Vacancies, end: u32) {
 
   claim vacant.count == range_list(0, end).count(slot => vacant.has(slot))
 
-  prove range_list(0, slot_limit) == range_list(0, end) + range_list(end, slot_limit)
-
-  count_join(range_list(0, end), range_list(end, slot_limit), slot => vacant.set.has(slot))
   count_range(range_list(end, slot_limit), slot => vacant.set.has(slot))
 }
