@@ -351,7 +351,7 @@ pub fn Pool.trim(edit self) {
   claim never panics
   claim terminates
   claim identical(self, Pool { ..old self, handles: @handles })
-  claim @handles.worn_slots() == (old @handles).worn_slots()
+  claim @handles.worn_slots() == (old @handles).worn_slots() and @handles.ends_in_use()
 
   // Each handle that `handle_at` has returned finds what it did, and no other finds anything new.
   claim every handle: Handle<L> {

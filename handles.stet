@@ -377,7 +377,7 @@ inline fn hole_lanes(slots: [Block], row: [u32], mask: Mask) -> [u64; row_size] 
 // Frees all that the table can do without. No block changes its slot, which its tickets name.
 pub fn HandleTable.trim(edit self) {
   claim @is_trimmed_from(old self)
-  claim if @slots.last() is some(block) { block.present != 0 }
+  claim @ends_in_use()
 
   while @order.last() is some(slot) and (@slots[slot].present & @taken[slot]) == 0 {
     invariant @is_trimmed_from(old self)
@@ -411,6 +411,7 @@ fn HandleTable.free_last_block(edit self) {
 // Shelves the slots that come after the last one that's in use.
 fn HandleTable.shelve_empty_slots(edit self) {
   claim @is_trimmed_from(old self)
+  claim @ends_in_use()
 
   while @slots.last() is some(block) and block.present == 0 {
     @shelf.push(block.generation)
@@ -518,6 +519,11 @@ spec fn are_filled_from_below(before: [Block], after: [Block]) -> Bool {
       every lower in 0..slot { not after[lower].is_vacant() }
     }
   }
+}
+
+// Whether no slot comes after the last one that's in use.
+pub spec fn HandleTable.ends_in_use(self) -> Bool {
+  if @slots.last() is some(block) { block.present != 0 }
 }
 
 // How many slots have reached their last generation, on the shelf or off it.
