@@ -7,8 +7,8 @@ proof fn has_one_more(fewer: BitSet, more: BitSet, extra: u32) {
   count_differs_at(
     range_list(0, slot_limit),
     extra,
-    slot => more.has(slot),
-    slot => fewer.has(slot),
+    slot => holds(more, slot),
+    slot => holds(fewer, slot),
   )
 }
 
@@ -30,5 +30,5 @@ pub proof fn counts_up_to(vacant: Vacancies, end: u32) {
 
   claim vacant.count == range_list(0, end).count(slot => vacant.has(slot))
 
-  count_range(range_list(end, slot_limit), slot => vacant.set.has(slot))
+  count_range(range_list(end, slot_limit), slot => vacant.has(slot))
 }
