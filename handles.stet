@@ -152,12 +152,7 @@ fn HandleTable.add_block(edit self) {
   }
 
   proof counts_vacancies(@vacant)
-  slot = if @vacant.count > 0 {
-    @vacant.take_lowest()
-  } else {
-    add_slot(edit @slots, edit @taken, generation: 0)
-  }
-
+  slot = @vacant.take_lowest() else add_slot(edit @slots, edit @taken, generation: 0)
   spec (slots, order, directory, covered) = (@slots, @order, @directory, @covered)
   generation = @slots[slot].generation + 1
   @slots[slot] = Block { present: all_lanes, start: @covered, generation }

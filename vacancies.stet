@@ -35,13 +35,16 @@ pub inline fn Vacancies.add(edit self, slot: u32) {
   @count += 1
 }
 
-pub fn Vacancies.take_lowest(edit self) -> u32 {
-  proved require @count > 0
-  claim (old self).has(result) and every lower in 0..result { not (old self).has(lower) }
-  claim @count == old @count - 1
-  claim every slot: Int { @has(slot) == ((old self).has(slot) and slot != result) }
+pub fn Vacancies.take_lowest(edit self) -> u32? {
+  claim (result is none) == (old @count == 0) and @count == max(old @count - 1, 0)
+  claim if result is some(lowest) {
+    (old self).has(lowest) and every lower in 0..lowest { not (old self).has(lower) }
+  }
 
-  lowest = u32(@set.first_from(@floor) else panic("a slot is vacant"))
+  claim every slot: Int { @has(slot) == ((old self).has(slot) and result != slot) }
+
+  if @count == 0 { return none }
+  lowest = u32(try @set.first_from(@floor))
   @set.remove(lowest)
   proof has_one_more(@set, old @set, lowest)
   @floor = lowest

@@ -8,7 +8,8 @@ test "the lowest vacant slot is taken, whatever order they were added in" (steps
         vacancies.add(slot)
         plain.push(slot)
       }
-      :take_lowest => if plain.min() is some(lowest) {
+      :take_lowest => {
+        lowest = plain.min()
         expect vacancies.take_lowest() == lowest
         plain.retain(slot => slot != lowest)
       }
