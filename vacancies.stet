@@ -52,7 +52,11 @@ pub fn Vacancies.take_lowest(edit self) -> u32? {
   lowest
 }
 
-pub spec fn Vacancies.has(self, slot: Int) -> Bool { holds(@set, slot) }
+pub spec fn Vacancies.has(self, slot: Int) -> Bool {
+  opaque
+
+  holds(@set, slot)
+}
 
 // A proof's numbers have no limit, and `BitSet.has` can only be given one that fits in an Int.
 spec fn holds(set: BitSet, slot: Int) -> Bool { 0 <= slot < slot_limit and set.has(slot) }
