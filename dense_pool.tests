@@ -143,6 +143,18 @@ test "new entries dilute the holes, and the share can be changed" {
   expect pool.sweep_if_due() is not none
 }
 
+test "a pool that's all holes doesn't exceed a share of 100%, but exceeds one of 99%" {
+  var pool = Pool<List<Text>>(["Gull", "Hawk"], Share.percent(100))
+  pool.mark_where((_, _) => true)
+  expect pool.append([]) == 2
+  expect pool.sweep_if_due() is none
+  expect (pool.hole_count(), pool.live_count()) == (2, 0)
+
+  pool.max_holes = Share.percent(99)
+  expect pool.sweep_if_due() is some(removed) and removed == ["Gull", "Hawk"]
+  expect pool.size() == 0
+}
+
 test "a handle follows its entry, and reports it gone once it's marked" {
   var pool = Pool(fleet(), half)
   (gull, kite) = (pool.handle_at(0), pool.handle_at(2))

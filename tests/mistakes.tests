@@ -97,3 +97,11 @@ test "sweep_if_due tells me of a short list when no sweep is due, and changes no
   pool.lists.fuel.push(fuel)
   expect pool.sweep_if_due() is none
 }
+
+test "a pool that's a single list has no name to give for it" {
+  var pool = Pool<List<Text>>(["Gull", "Hawk"], quarter)
+  pool.lists.push("Kite")
+  expected = WrongSize { list: "", size: 3, expected: 2 }
+  expect pool.sweep_if_due() fails expected
+  expect "{expected}" == "the list has 3 items, and should have 2"
+}

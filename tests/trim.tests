@@ -1,5 +1,5 @@
 // Trimming, as a user sees it.
-import dense_pool { Pool, Share, WrongSize }
+import dense_pool { DeadHandle, Pool, Share, WrongSize }
 import sim
 
 data Ships { name: List<Text>, fuel: List<u16> }
@@ -71,4 +71,17 @@ test "a handle to a hole is still reported by the sweep that follows a trim" {
   expect pool.find(hole) is none and pool.handle_at(199) == hole
   (_, report) = pool.sweep_with_report()
   expect report.dead_handles().map(dead => dead.handle) == [hole]
+}
+
+test "a report and a dead handle stay true after their pool is emptied, trimmed and filled again" {
+  var pool = Pool(ships(["Gull", "Hawk", "Kite"]), quarter)
+  hawk = pool.handle_at(1)
+  pool.mark_where((_, _) => true)
+  (_, report) = pool.sweep_with_report()
+  pool.trim()
+  pool.append(ships(["Tern", "Wren", "Skua"]))
+  wren = pool.handle_at(1)
+  expect report.dead_handles() == [DeadHandle { handle: hawk, place: 1 }]
+  expect report.fate(2) == :removed(2)
+  expect pool.find(hawk) is none and hawk != wren and pool.find(wren) == 1
 }
