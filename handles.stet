@@ -32,8 +32,6 @@ type Block { present: u64, start: Size, generation: Generation }
 
 fn Block.end(self) -> Int { @start + @present.count_ones() }
 
-fn Block.is_vacant(self) -> Bool { @present == 0 and @generation < last_generation }
-
 fn Block.ticket(self, slot: u32, lane: Lane64) -> Ticket {
   Ticket { slot, stamp: @generation * word_bits + u32(lane) }
 }
@@ -171,7 +169,14 @@ fn HandleTable.unshelve_slot(edit self) {
 
   generation = @shelf.pop()
   slot = add_slot(edit @slots, edit @taken, generation)
-  if generation < last_generation { @vacant.add(slot) }
+  vacate(edit @vacant, slot, generation)
+}
+
+// Makes an empty slot vacant, unless it's worn out. A worn-out slot is never used again.
+inline fn vacate(edit vacant: Vacancies, slot: u32, generation: Generation) {
+  proved require not vacant.has(slot), vacant.count <= u32.max_value()
+
+  if generation < last_generation { vacant.add(slot) }
 }
 
 fn add_slot(edit slots: List<Block>, edit taken: List<u64>, generation: Generation) -> u32 {
@@ -310,7 +315,7 @@ pub fn HandleTable.follow_sweep(edit self, mask: Mask) {
       proof block_is_kept(slots, order, directory, vacant, start, pending, block)
       start = block.end()
     } else {
-      if block.generation < last_generation { @vacant.add(slot) }
+      vacate(edit @vacant, slot, block.generation)
       proof block_is_freed(slots, order, directory, vacant, start, pending, block, @vacant)
     }
   }
@@ -398,7 +403,7 @@ fn HandleTable.free_last_block(edit self) {
   proof chain_is_sorted(@slots, @order, @covered)
   slot = @order.remove(@order.size - 1)
   @slots[slot].present = 0
-  if @slots[slot].generation < last_generation { @vacant.add(slot) }
+  vacate(edit @vacant, slot, @slots[slot].generation)
   @covered = @slots[slot].start
   @directory.truncate(@covered.ceil_div(word_bits))
 }
@@ -431,7 +436,7 @@ fn vacant_slots(slots: [Block]) -> Vacancies {
       vacant.has(each) == (0 <= each < slot and slots[each].is_vacant())
     }
 
-    if block.is_vacant() { vacant.add(u32(slot)) }
+    if block.present == 0 { vacate(edit vacant, u32(slot), block.generation) }
   }
 
   vacant
@@ -492,6 +497,8 @@ spec fn is_directory(directory: [u32], slots: [Block], order: [u32], end: Int) -
       and slots[slot].start <= word * word_bits < slots[slot].end()
   }
 }
+
+spec fn Block.is_vacant(self) -> Bool { @present == 0 and @generation < last_generation }
 
 // Whether these slots are empty and have a generation left.
 spec fn are_vacant(vacant: Vacancies, slots: [Block]) -> Bool {
