@@ -15,11 +15,14 @@ import ./vacancies { Vacancies, counts_up_to, counts_vacancies }
 
 part proofs/handles, proofs/dead_tickets
 
-pub const max_blocks = u32.max_value()
+// A ticket names its slot by a u32.
+pub const default_max_slots = u32.max_value()
+
 const all_lanes = u64.max_value()
 const row_size = 32
 
-// The stamp holds a generation and a lane, so that a handle takes only 8 bytes.
+// The stamp holds a generation and a lane, so that a ticket takes only 8 bytes. A handle also has
+// its pool's number, and takes 16.
 pub type Ticket { slot: u32, stamp: u32 }
 Ticket is Equal
 
@@ -44,7 +47,7 @@ pub type HandleTable {
   slots: List<Block> = [],
   vacant: Vacancies = Vacancies(),
 
-  // For each slot, the lanes whose tickets were given out. Only a report and a trim read them, so
+  // For each slot, the lanes whose tickets were taken. Only a report and a trim read them, so
   // they're kept out of the blocks, which `find` and every sweep have to load.
   taken: List<u64> = [],
 
@@ -84,7 +87,9 @@ pub type HandleTable {
   // A new block takes the lowest slot that it can, so it keeps as few as possible from a trim.
   claim every pub method { are_filled_from_below(old @slots, @slots) }
 
-pub fn HandleTable.new(max_slots: u32 = max_blocks) -> HandleTable { HandleTable { max_slots } }
+pub fn HandleTable.new(max_slots: u32 = default_max_slots) -> HandleTable {
+  HandleTable { max_slots }
+}
 
 // Returns the ticket of the entry at this position, which is the same each time.
 pub inline fn HandleTable.ticket_for(edit self, position: Size) -> Ticket fails TooManyHandles {
@@ -180,7 +185,7 @@ inline fn vacate(edit vacant: Vacancies, slot: u32, generation: Generation) {
 }
 
 fn add_slot(edit slots: List<Block>, edit taken: List<u64>, generation: Generation) -> u32 {
-  proved require slots.size < max_blocks
+  proved require slots.size < u32.max_value()
 
   slots.push(Block { present: 0, start: 0, generation })
   taken.push(0)
@@ -200,8 +205,7 @@ pub fn HandleTable.find(self, ticket: Ticket) -> Int? {
   }
 }
 
-// Returns the tickets that were given out for the entries that a sweep is about to remove, in
-// order.
+// Returns the tickets that were taken for the entries that a sweep is about to remove, in order.
 pub simd fn HandleTable.dead_tickets(self, moves: Moves) -> List<DeadTicket> {
   claim @are_dead(result, moves.mask.marks)
 
@@ -419,12 +423,14 @@ fn HandleTable.shelve_empty_slots(edit self) {
   }
 
   @taken.truncate(@slots.size)
+
+  // The set is built anew, since one that only lost the shelved slots would keep a bit for each.
   @vacant = vacant_slots(@slots)
   proof listed_slots_fit(@slots, @order, @vacant, @covered)
 }
 
 fn vacant_slots(slots: [Block]) -> Vacancies {
-  proved require slots.size <= max_blocks
+  proved require slots.size <= u32.max_value()
   claim are_vacant(result, slots)
   claim every slot, block in slots {
     block.present != 0 or block.generation == last_generation or result.has(slot)
@@ -545,7 +551,7 @@ spec fn is_listed(slot: Int, slots: [u32]) -> Bool {
   any each in slots { each == slot }
 }
 
-// Whether each ticket that an earlier table could have given out finds just what it did there.
+// Whether each ticket that could have come from an earlier table finds just what it did there.
 pub spec fn HandleTable.keeps_tickets_of(self, earlier: HandleTable) -> Bool {
   every ticket: Ticket {
     if earlier.has_made_block_for(ticket) {
@@ -554,8 +560,8 @@ pub spec fn HandleTable.keeps_tickets_of(self, earlier: HandleTable) -> Bool {
   }
 }
 
-// Whether this table differs from an earlier one only in having forgotten some tickets that it
-// never gave out. It won't give those out later, and no more of its slots are worn out.
+// Whether this table differs from an earlier one only in having forgotten some tickets that were
+// never taken. Those can't be taken later, and no more of its slots are worn out.
 pub spec fn HandleTable.is_trimmed_from(self, earlier: HandleTable) -> Bool {
   @max_slots == earlier.max_slots
     and @worn_slots() == earlier.worn_slots()
@@ -581,6 +587,7 @@ pub spec fn HandleTable.has_room_for(self, position: Int) -> Bool {
   position < @covered + max(@spare_slots(), 0) * word_bits
 }
 
+// Whether a ticket could have come from this table, though it may never have been taken.
 pub spec fn HandleTable.has_made_block_for(self, ticket: Ticket) -> Bool {
   if @slots.get(ticket.slot) is some(block) {
     ticket.generation() <= block.generation
@@ -590,7 +597,7 @@ pub spec fn HandleTable.has_made_block_for(self, ticket: Ticket) -> Bool {
   }
 }
 
-// Whether a ticket could have been given out, and finds nothing.
+// Whether a ticket could have come from this table, and finds nothing.
 pub spec fn HandleTable.has_expired(self, ticket: Ticket) -> Bool {
   @has_made_block_for(ticket) and @find(ticket) is none
 }

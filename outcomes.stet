@@ -5,7 +5,7 @@
 
 pub module
 
-import ./handles { max_blocks }
+import ./handles { default_max_slots }
 
 // A list has `size` items, where the others or the pool have `expected`. `list` is the name of its
 // field, such as "position.x", and is empty if the list isn't in a record.
@@ -21,7 +21,7 @@ WrongSize is Shown {
 pub data TooManyHandles {}
 
 TooManyHandles is Shown {
-  fn text(self) -> Text { "the pool's handles already fill {max_blocks} blocks" }
+  fn text(self) -> Text { "the pool's handles already fill {default_max_slots} blocks" }
 }
 
 // A survivor has a new position, and a removed entry has a place among the removed ones.

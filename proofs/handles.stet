@@ -334,7 +334,7 @@ proof fn slots_are_accounted_for(table: HandleTable) {
 }
 
 proof fn listed_slots_fit(slots: [Block], order: [u32], vacant: Vacancies, end: Int) {
-  require is_chain(slots, order, end), are_vacant(vacant, slots), slots.size <= max_blocks
+  require is_chain(slots, order, end), are_vacant(vacant, slots), slots.size <= u32.max_value()
   claim order.size + vacant.count <= slots.size
 
   chain_is_sorted(slots, order, end)
