@@ -13,13 +13,13 @@ import ./outcomes { TooManyHandles }
 import ./shelf { Generation, Shelf, last_generation }
 import ./vacancies { Vacancies, counts_up_to, counts_vacancies }
 
+part handles/sweeps, handles/dead_tickets
 part proofs/handles, proofs/dead_tickets
 
 // A ticket names its slot by a u32.
 pub const default_max_slots = u32.max_value()
 
 const all_lanes = u64.max_value()
-const row_size = 32
 
 // The stamp holds a generation and a lane, so that a ticket takes only 8 bytes. A handle also has
 // its pool's number, and takes 16.
@@ -38,9 +38,6 @@ fn Block.end(self) -> Int { @start + @present.count_ones() }
 fn Block.ticket(self, slot: u32, lane: Lane64) -> Ticket {
   Ticket { slot, stamp: @generation * word_bits + u32(lane) }
 }
-
-// The ticket of an entry that a sweep removes, and the entry's place among the removed ones.
-pub data DeadTicket { ticket: Ticket, place: Size }
 
 // Blocks are only added when a handle is asked for, so a pool that has none pays nothing for them.
 pub type HandleTable {
@@ -205,179 +202,6 @@ pub fn HandleTable.find(self, ticket: Ticket) -> Int? {
   }
 }
 
-// Returns the tickets that were taken for the entries that a sweep is about to remove, in order.
-pub simd fn HandleTable.dead_tickets(self, moves: Moves) -> List<DeadTicket> {
-  claim @are_dead(result, moves.mask.marks)
-
-  simd512.enable()
-  var dead = List<DeadTicket>()
-  for row_number in 0..@order.size.ceil_div(row_size) {
-    invariant lists_dead(
-      self,
-      moves.mask.marks,
-      dead,
-      end_of_first(@slots, @order, min(row_number * row_size, @order.size)),
-    )
-
-    first = row_number * row_size
-    row = @order[first..].first_items(row_size)
-    dropped = hole_lanes(@slots, row, moves.mask)
-    for k, slot in row {
-      // The holes in all of the earlier blocks have been listed.
-      invariant lists_dead(self, moves.mask.marks, dead, end_of_first(@slots, @order, first + k))
-
-      @push_dead(edit dead, first + k, dropped[k] & @taken[slot], moves)
-    }
-  }
-
-  proof listing_ends(self, moves.mask.marks, dead)
-  dead
-}
-
-// Adds the tickets of these lanes, in the block that's at `index` in the order.
-inline fn HandleTable.push_dead(
-  self,
-  edit dead: List<DeadTicket>,
-  index: Size,
-  lanes: u64,
-  moves: Moves,
-) {
-  proved require are_dead_lanes(self, moves.mask.marks, index, lanes)
-  proved require lists_dead(self, moves.mask.marks, dead, end_of_first(@slots, @order, index))
-  claim lists_dead(self, moves.mask.marks, dead, end_of_first(@slots, @order, index + 1))
-
-  slot = @order[index]
-  block = @slots[slot]
-  var left = lanes
-  spec var done = 0
-  while left != 0 {
-    invariant 0 <= done <= word_bits
-      and lists_dead(self, moves.mask.marks, dead, block.position(done))
-    invariant every k in 0..word_bits { has_bit(left, k) == (k >= done and has_bit(lanes, k)) }
-
-    lane = masks.first_set_bit(left)
-    proof lanes_are_passed(self, moves.mask.marks, dead, index, lanes, done, lane)
-    place = moves.holes_before(block.start + rank(block.present, lane))
-    next = DeadTicket { ticket: block.ticket(slot, lane), place }
-    proof lane_is_listed(self, moves.mask.marks, dead, index, lanes, next)
-    dead.push(next)
-    spec done = lane + 1
-    left = masks.clear_first_set_bit(left)
-  }
-
-  proof lanes_are_passed(self, moves.mask.marks, dead, index, lanes, done, word_bits)
-  proof counts_all_ones(block.present)
-}
-
-// Follows a sweep: drops the lanes of the marked entries, moves each block to its new start, and
-// frees the blocks that are left empty.
-pub fn HandleTable.follow_sweep(edit self, mask: Mask) {
-  claim every ticket: Ticket { @find(ticket) == mask.marks.moved((old self).find(ticket)) }
-  claim every ticket: Ticket {
-    @has_made_block_for(ticket) == (old self).has_made_block_for(ticket)
-  }
-
-  claim @taken == old @taken
-
-  first_word = mask.first_word_with_hole()
-  proof nothing_moves_early(self, mask.marks, first_word)
-  if mask.holes == 0 or first_word >= @directory.size { return }
-
-  first = Size(@directory[first_word])
-  proof chain_is_sorted(@slots, @order, @covered)
-  drop_lanes(edit @slots, @order[first..], mask)
-  var kept = first, start = @slots[@order[first]].start
-  @directory.push(0)  // The last block may start past the last 64th position.
-  spec dropped = @slots
-  proof relinking_starts(old self, @slots, first_word)
-  proof following_starts(old self, dropped, mask.marks, first_word)
-  for index in first..@order.size {
-    invariant are_following(old self, dropped, @slots, mask.marks, index, start)
-    invariant first <= kept <= index and @order.size == old @order.size
-    invariant kept + @vacant.count <= index + old @vacant.count
-    invariant every later in index..@order.size { @order[later] == (old @order)[later] }
-    invariant is_relinking(
-      @slots,
-      @order[..kept],
-      @directory,
-      @vacant,
-      start,
-      (old @order)[index..],
-    )
-
-    spec (slots, order, directory, vacant) = (@slots, @order[..kept], @directory, @vacant)
-    spec pending = (old @order)[index..]
-    proof block_follows(old self, dropped, @slots, mask.marks, index, start)
-    slot = @order[index]
-    edit block = @slots[slot]
-    block.start = start
-    if block.present != 0 {
-      // Of the blocks that write here, the last is the one that has this 64th position.
-      @directory[start.ceil_div(word_bits)] = u32(kept)
-      @order[kept] = slot
-      kept += 1
-      proof block_is_kept(slots, order, directory, vacant, start, pending, block)
-      start = block.end()
-    } else {
-      vacate(edit @vacant, slot, block.generation)
-      proof block_is_freed(slots, order, directory, vacant, start, pending, block, @vacant)
-    }
-  }
-
-  proof tickets_follow(old self, dropped, @slots, mask.marks, start)
-  @order.truncate(kept)
-  @covered = start
-  @directory.truncate(start.ceil_div(word_bits))
-}
-
-// Clears the lanes of the marked entries, for a row of blocks at a time.
-simd fn drop_lanes(edit slots: [Block], order: [u32], mask: Mask) {
-  proved require are_distinct(order), every slot in order { slot < slots.size }
-  claim only_lost_lanes(old slots, slots)
-  claim have_dropped(old slots, slots, order, mask.marks)
-
-  simd512.enable()
-  for row_number in 0..order.size.ceil_div(row_size) {
-    invariant have_dropped(
-      old slots,
-      slots,
-      order[..min(row_number * row_size, order.size)],
-      mask.marks,
-    )
-
-    first = row_number * row_size
-    row = order[first..].first_items(row_size)
-    dropped = hole_lanes(slots, row, mask)
-    for k, slot in row {
-      invariant have_dropped(old slots, slots, order[..first + k], mask.marks)
-
-      slots[slot].present &= ~dropped[k]
-    }
-  }
-}
-
-// Returns the lanes of the marked entries, for each block in a row.
-inline fn hole_lanes(slots: [Block], row: [u32], mask: Mask) -> [u64; row_size] {
-  proved require row.size <= row_size, every slot in row { slot < slots.size }
-  claim every k in 0..row.size { are_hole_lanes(result[k], slots[row[k]], mask.marks) }
-
-  var holes = [u64(0); row_size], present = [u64(0); row_size], lanes = [u64(0); row_size]
-  for k, slot in row {
-    invariant every i in 0..k {
-      row[i] < slots.size
-        and present[i] == slots[row[i]].present
-        and mask.marks.shows_holes(holes[i], slots[row[i]].start, word_bits)
-    }
-
-    holes[k] = mask.word_from(slots[slot].start)
-    present[k] = slots[slot].present
-  }
-
-  for k in 0..row.size { lanes[k] = deposit(holes[k], present[k]) }
-
-  lanes
-}
-
 // Frees all that the table can do without. No block changes its slot, which its tickets name.
 pub fn HandleTable.trim(edit self) {
   claim @is_trimmed_from(old self)
@@ -459,28 +283,6 @@ spec fn position_of(slots: [Block], ticket: Ticket) -> Int? {
 
 spec fn Block.position(self, lane: Int) -> Int { @start + ones_below(@present, lane) }
 
-// Whether the listed slots have lost just the lanes of their marked entries, and that's all.
-spec fn have_dropped(before: [Block], after: [Block], order: [u32], marks: Marks) -> Bool {
-  after.size == before.size and every slot, block in before {
-    if is_listed(slot, order) {
-      has_lost_holes(block, after[slot], marks)
-    } else {
-      after[slot] == block
-    }
-  }
-}
-
-spec fn has_lost_holes(before: Block, after: Block, marks: Marks) -> Bool {
-  opaque
-
-  after.start == before.start
-    and after.generation == before.generation
-    and every lane in 0..word_bits {
-      has_bit(after.present, lane)
-        == (has_bit(before.present, lane) and not marks.is_hole(before.position(lane)))
-    }
-}
-
 // Whether these slots have blocks that aren't empty, and that cover `0..end` one after another.
 spec fn is_chain(slots: [Block], order: [u32], end: Int) -> Bool {
   end == end_of_first(slots, order, order.size) and every index, slot in order {
@@ -541,12 +343,6 @@ pub spec fn HandleTable.worn_slots(self) -> Int {
 
 spec fn HandleTable.slot_count(self) -> Int { @slots.size + @shelf.generations().size }
 
-spec fn are_distinct(slots: [u32]) -> Bool {
-  every j in 0..slots.size {
-    every i in 0..j { slots[i] != slots[j] }
-  }
-}
-
 spec fn is_listed(slot: Int, slots: [u32]) -> Bool {
   any each in slots { each == slot }
 }
@@ -572,14 +368,6 @@ pub spec fn HandleTable.is_trimmed_from(self, earlier: HandleTable) -> Bool {
     and every ticket: Ticket {
       if earlier.has_made_block_for(ticket) { @has_made_block_for(ticket) }
     }
-}
-
-// Whether the blocks have the same generations as before, and have gained no lanes.
-spec fn only_lost_lanes(before: [Block], after: [Block]) -> Bool {
-  after.size == before.size and every slot in 0..after.size {
-    after[slot].generation == before[slot].generation
-      and (after[slot].present & ~before[slot].present) == 0
-  }
 }
 
 // Whether the blocks that are in use, and full ones in all the spare slots, would reach a position.
@@ -611,25 +399,4 @@ pub spec fn HandleTable.is_taken(self, ticket: Ticket) -> Bool {
 
 spec fn HandleTable.has_same_taken(self, earlier: HandleTable) -> Bool {
   every ticket: Ticket { @is_taken(ticket) == earlier.is_taken(ticket) }
-}
-
-// The position of a taken ticket's entry, if that's a hole.
-pub spec fn HandleTable.hole_of(self, ticket: Ticket, marks: Marks) -> Int? {
-  at = try position_of(@slots, ticket)
-  if @is_taken(ticket) and marks.is_hole(at) { at } else { none }
-}
-
-// Whether these are just the taken tickets of the holes, with their places, in order.
-pub spec fn HandleTable.are_dead(self, dead: [DeadTicket], marks: Marks) -> Bool {
-  (every each in dead {
-    @hole_of(each.ticket, marks) is some(at) and each.place == marks.holes_before(at)
-  })
-    and (every j in 0..dead.size {
-      every i in 0..j { dead[i].place < dead[j].place }
-    })
-    and every ticket: Ticket {
-      if @hole_of(ticket, marks) is not none {
-        any each in dead { each.ticket == ticket }
-      }
-    }
 }
