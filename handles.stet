@@ -13,7 +13,7 @@ import ./outcomes { TooManyHandles }
 import ./shelf { Generation, Shelf, last_generation }
 import ./vacancies { Vacancies, counts_up_to, counts_vacancies }
 
-part handles/sweeps, handles/dead_tickets
+part handles/slots, handles/sweeps, handles/dead_tickets, handles/trim
 part proofs/handles, proofs/dead_tickets
 
 // A ticket names its slot by a u32.
@@ -136,59 +136,6 @@ pub inline fn HandleTable.ticket_for(edit self, position: Size) -> Ticket fails 
   block.ticket(slot, lane)
 }
 
-fn HandleTable.spare_slots(self) -> Int { @vacant.count + @max_slots - @slots.size - @shelf.worn }
-
-fn HandleTable.add_block(edit self) {
-  proved require @spare_slots() > 0
-  claim @covered == old @covered + word_bits and @keeps_tickets_of(old self)
-  claim @spare_slots() == old @spare_slots() - 1 and @has_same_taken(old self)
-  claim are_filled_from_below(old @slots, @slots)
-
-  while @vacant.count == 0 and not @shelf.is_empty() {
-    invariant @spare_slots() == old @spare_slots() and @covered == old @covered
-    decreases @shelf.generations().size
-
-    @unshelve_slot()
-  }
-
-  proof counts_vacancies(@vacant)
-  slot = @vacant.take_lowest() else add_slot(edit @slots, edit @taken, generation: 0)
-  spec (slots, order, directory, covered) = (@slots, @order, @directory, @covered)
-  generation = @slots[slot].generation + 1
-  @slots[slot] = Block { present: all_lanes, start: @covered, generation }
-  @taken[slot] = 0
-  @directory.push(u32(@order.size))  // A full block has exactly one 64th position.
-  @order.push(slot)
-  @covered += word_bits
-  proof block_is_added(slots, order, directory, covered, slot, @slots[slot])
-}
-
-fn HandleTable.unshelve_slot(edit self) {
-  proved require not @shelf.is_empty()
-  claim @keeps_tickets_of(old self) and @has_same_taken(old self)
-  claim @spare_slots() == old @spare_slots() and @covered == old @covered
-  claim @shelf.generations().size == (old @shelf).generations().size - 1
-
-  generation = @shelf.pop()
-  slot = add_slot(edit @slots, edit @taken, generation)
-  vacate(edit @vacant, slot, generation)
-}
-
-// Makes an empty slot vacant, unless it's worn out. A worn-out slot is never used again.
-inline fn vacate(edit vacant: Vacancies, slot: u32, generation: Generation) {
-  proved require not vacant.has(slot), vacant.count <= u32.max_value()
-
-  if generation < last_generation { vacant.add(slot) }
-}
-
-fn add_slot(edit slots: List<Block>, edit taken: List<u64>, generation: Generation) -> u32 {
-  proved require slots.size < u32.max_value()
-
-  slots.push(Block { present: 0, start: 0, generation })
-  taken.push(0)
-  u32(slots.size - 1)
-}
-
 // Returns the position of a ticket's entry, or none if that has been swept out.
 pub fn HandleTable.find(self, ticket: Ticket) -> Int? {
   claim result == position_of(@slots, ticket)
@@ -200,76 +147,6 @@ pub fn HandleTable.find(self, ticket: Ticket) -> Int? {
   } else {
     none
   }
-}
-
-// Frees all that the table can do without. No block changes its slot, which its tickets name.
-pub fn HandleTable.trim(edit self) {
-  claim @is_trimmed_from(old self)
-  claim @ends_in_use()
-
-  while @order.last() is some(slot) and (@slots[slot].present & @taken[slot]) == 0 {
-    invariant @is_trimmed_from(old self)
-    decreases @order.size
-
-    @free_last_block()
-  }
-
-  @shelve_empty_slots()
-  @shelf.trim()
-  @slots.shrink_to_fit()
-  @taken.shrink_to_fit()
-  @order.shrink_to_fit()
-  @directory.shrink_to_fit()
-}
-
-// A wave's handles make blocks for all of the entries before it, and leave a block of spare lanes
-// after it. No sweep empties those, but nothing needs them unless a later block has a ticket.
-fn HandleTable.free_last_block(edit self) {
-  proved require @order.last() is some(last) and (@slots[last].present & @taken[last]) == 0
-  claim @is_trimmed_from(old self) and @order.size == old @order.size - 1
-
-  proof chain_is_sorted(@slots, @order, @covered)
-  slot = @order.remove(@order.size - 1)
-  @slots[slot].present = 0
-  vacate(edit @vacant, slot, @slots[slot].generation)
-  @covered = @slots[slot].start
-  @directory.truncate(@covered.ceil_div(word_bits))
-}
-
-// Shelves the slots that come after the last one that's in use.
-fn HandleTable.shelve_empty_slots(edit self) {
-  claim @is_trimmed_from(old self)
-  claim @ends_in_use()
-
-  while @slots.last() is some(block) and block.present == 0 {
-    @shelf.push(block.generation)
-    @slots.pop()
-  }
-
-  @taken.truncate(@slots.size)
-
-  // The set is built anew, since one that only lost the shelved slots would keep a bit for each.
-  @vacant = vacant_slots(@slots)
-  proof listed_slots_fit(@slots, @order, @vacant, @covered)
-}
-
-fn vacant_slots(slots: [Block]) -> Vacancies {
-  proved require slots.size <= u32.max_value()
-  claim are_vacant(result, slots)
-  claim every slot, block in slots {
-    block.present != 0 or block.generation == last_generation or result.has(slot)
-  }
-
-  var vacant = Vacancies()
-  for slot, block in slots {
-    invariant vacant.count <= slot and every each: Int {
-      vacant.has(each) == (0 <= each < slot and slots[each].is_vacant())
-    }
-
-    if block.present == 0 { vacate(edit vacant, u32(slot), block.generation) }
-  }
-
-  vacant
 }
 
 spec fn position_of(slots: [Block], ticket: Ticket) -> Int? {
@@ -306,43 +183,6 @@ spec fn is_directory(directory: [u32], slots: [Block], order: [u32], end: Int) -
   }
 }
 
-spec fn Block.is_vacant(self) -> Bool { @present == 0 and @generation < last_generation }
-
-// Whether these slots are empty and have a generation left.
-spec fn are_vacant(vacant: Vacancies, slots: [Block]) -> Bool {
-  every slot: Int {
-    if vacant.has(slot) { 0 <= slot < slots.size and slots[slot].is_vacant() }
-  }
-}
-
-// Whether each slot is in use, is vacant or has reached its last generation.
-spec fn none_is_lost(slots: [Block], in_use: [u32], vacant: Vacancies) -> Bool {
-  every slot, block in slots {
-    is_listed(slot, in_use) or vacant.has(slot) or block.generation == last_generation
-  }
-}
-
-// Whether no vacant slot comes before one that has come into use.
-spec fn are_filled_from_below(before: [Block], after: [Block]) -> Bool {
-  every slot, block in after {
-    if block.present != 0 and (slot >= before.size or before[slot].present == 0) {
-      every lower in 0..slot { not after[lower].is_vacant() }
-    }
-  }
-}
-
-// Whether no slot comes after the last one that's in use.
-pub spec fn HandleTable.ends_in_use(self) -> Bool {
-  if @slots.last() is some(block) { block.present != 0 }
-}
-
-// How many slots have reached their last generation, on the shelf or off it.
-pub spec fn HandleTable.worn_slots(self) -> Int {
-  @slots.count(block => block.generation == last_generation) + @shelf.worn
-}
-
-spec fn HandleTable.slot_count(self) -> Int { @slots.size + @shelf.generations().size }
-
 spec fn is_listed(slot: Int, slots: [u32]) -> Bool {
   any each in slots { each == slot }
 }
@@ -354,25 +194,6 @@ pub spec fn HandleTable.keeps_tickets_of(self, earlier: HandleTable) -> Bool {
       @has_made_block_for(ticket) and @find(ticket) == earlier.find(ticket)
     }
   }
-}
-
-// Whether this table differs from an earlier one only in having forgotten some tickets that were
-// never taken. Those can't be taken later, and no more of its slots are worn out.
-pub spec fn HandleTable.is_trimmed_from(self, earlier: HandleTable) -> Bool {
-  @max_slots == earlier.max_slots
-    and @worn_slots() == earlier.worn_slots()
-    and @has_same_taken(earlier)
-    and (every ticket: Ticket {
-      @find(ticket) is none or @find(ticket) == earlier.find(ticket)
-    })
-    and every ticket: Ticket {
-      if earlier.has_made_block_for(ticket) { @has_made_block_for(ticket) }
-    }
-}
-
-// Whether the blocks that are in use, and full ones in all the spare slots, would reach a position.
-pub spec fn HandleTable.has_room_for(self, position: Int) -> Bool {
-  position < @covered + max(@spare_slots(), 0) * word_bits
 }
 
 // Whether a ticket could have come from this table, though it may never have been taken.
