@@ -17,7 +17,7 @@ import ./shelf { Generation, Shelf, last_generation }
 import ./vacancies { Vacancies, counts_up_to, counts_vacancies }
 
 part handles/lookup, handles/slots, handles/sweeps, handles/dead_tickets, handles/trim
-part proofs/handles, proofs/dead_tickets
+part proofs/handles, proofs/sweeps, proofs/dead_tickets
 
 // A ticket names its slot by a u32.
 pub const default_max_slots = u32.max_value()
