@@ -6,19 +6,25 @@ import ./mask { Mask }
 import ./outcomes { WrongSize }
 import ./squeeze { Item, is_copied, is_split }
 
+part lists/single, lists/records
+
+// The members do four jobs, but have to stay in one trait. A record whose `is Lists` line skips a
+// field would need a line for any other trait too, so its owner's program would stop building.
 pub trait Lists: Owned edits, builds {
   else "A pool holds a List, or a `data` record or tuple whose fields are all Lists or such records."
 
-  // For claims: whether every list has this size.
+  // Claims. These are never built.
+
+  // Whether every list has this size.
   spec has_size(self, size: Int) -> Bool
 
-  // For claims: whether every list has the item at `at` that `other`'s has at `other_at`.
+  // Whether every list has the item at `at` that `other`'s has at `other_at`.
   spec has_entry(self, at: Int, other: Self, other_at: Int) -> Bool
 
-  // For claims: the list that has this number, in a record whose other lists are empty.
+  // The list that has this number, in a record whose other lists are empty.
   spec only_list(self, number: Int) -> Self
 
-  // For claims: whether each list is split as the marks say, or else is empty in all three.
+  // Whether each list is split as the marks say, or else is empty in all three.
   spec splits_into(self, marks: Marks, kept: Self, removed: Self) -> Bool
 
   // A lemma, which has to be a member to hold for any lists: splitting each list sweeps them all.
@@ -27,6 +33,8 @@ pub trait Lists: Owned edits, builds {
     claim if @has_size(marks.size()) and splits_each(self, marks, kept, removed) {
       is_swept(self, marks, kept, removed)
     }
+
+  // Checks, which come before any list is registered or changed.
 
   // Returns the size of the first list, or none if there are no lists.
   internal first_size(self) -> Size?
@@ -43,6 +51,8 @@ pub trait Lists: Owned edits, builds {
   // Whether every list has this size or is empty.
   internal fits(self, size: Size) -> Bool uses nothing
     claim if @has_size(size) or @has_size(0) { result }
+
+  // Changes, which are made to every list.
 
   // Moves all of `more`'s items to the ends of these lists.
   internal take_from(edit self, edit more: Self)
@@ -64,10 +74,12 @@ pub trait Lists: Owned edits, builds {
   internal trim(edit self)
     claim identical(self, old self)
 
+  // Threads. These let threads.stet take each list out, in a record whose other lists are empty.
+
   // Returns the sum of the items' costs, for the lists that aren't empty.
   internal entry_cost(self) -> Size
 
-  // These three let each list be taken out by itself, in a record whose other lists are empty.
+  // The lists are numbered from 0, in the order of their fields.
   internal list_count() -> Size
 
   internal empty() -> Self
@@ -80,204 +92,6 @@ pub trait Lists: Owned edits, builds {
     claim every size: Size {
       if (old self).fits(size) and (old other).fits(size) { @fits(size) and other.fits(size) }
     }
-}
-
-List<T: Item> is Lists {
-  spec fn has_size(self, size: Int) -> Bool { @size == size }
-
-  spec fn has_entry(self, at: Int, other: List<T>, other_at: Int) -> Bool {
-    is_copied(other, other_at, self, at)
-  }
-
-  spec fn only_list(self, number: Int) -> List<T> {
-    if number == 0 { self } else { [] }
-  }
-
-  spec fn splits_into(self, marks: Marks, kept: List<T>, removed: List<T>) -> Bool {
-    if @is_empty() {
-      kept.is_empty() and removed.is_empty()
-    } else {
-      is_split(self, marks, kept, removed)
-    }
-  }
-
-  spec fn joins_splits(self, marks: Marks, kept: List<T>, removed: List<T>) -> Bool {
-    prove @only_list(0).splits_into(marks, kept.only_list(0), removed.only_list(0))
-      == @splits_into(marks, kept, removed)
-
-    true
-  }
-
-  fn first_size(self) -> Size? { @size }
-
-  fn find_wrong_size(self, expected: Size) -> WrongSize? {
-    if @size == expected { none } else { WrongSize { list: "", size: @size, expected } }
-  }
-
-  fn fits(self, size: Size) -> Bool { @size == size or @is_empty() }
-
-  fn take_from(edit self, edit more: List<T>) { @append(more.take()) }
-
-  fn squeeze(edit self, mask: Mask) -> List<T> {
-    if @is_empty() { [] } else { T.squeeze(edit self, mask) }
-  }
-
-  fn trim(edit self) { @shrink_to_fit() }
-
-  fn entry_cost(self) -> Size {
-    if @is_empty() { 0 } else { T.cost }
-  }
-
-  fn list_count() -> Size { 1 }
-
-  fn empty() -> List<T> { [] }
-
-  fn swap_list(edit self, edit other: List<T>, number: Size) {
-    if number == 0 { swap(edit self, edit other) }
-  }
-}
-
-every record of Lists is Lists {
-  spec fn has_size(self, size: Int) -> Bool {
-    for part in Self {
-      if not self[part].has_size(size) { return false }
-    }
-
-    true
-  }
-
-  spec fn has_entry(self, at: Int, other: Self, other_at: Int) -> Bool {
-    for part in Self {
-      if not self[part].has_entry(at, other[part], other_at) { return false }
-    }
-
-    true
-  }
-
-  spec fn only_list(self, number: Int) -> Self {
-    var only = self, first = 0
-    for part<F> in Self {
-      only[part] = self[part].only_list(number - first)
-      first += F.list_count()
-    }
-
-    only
-  }
-
-  spec fn splits_into(self, marks: Marks, kept: Self, removed: Self) -> Bool {
-    for part in Self {
-      if not self[part].splits_into(marks, kept[part], removed[part]) { return false }
-    }
-
-    true
-  }
-
-  spec fn joins_splits(self, marks: Marks, kept: Self, removed: Self) -> Bool {
-    claim if @has_size(marks.size()) and splits_each(self, marks, kept, removed) {
-      is_swept(self, marks, kept, removed)
-    }
-
-    if not (@has_size(marks.size()) and splits_each(self, marks, kept, removed)) { return true }
-
-    var first = 0
-    for part<F> in Self {
-      prove every number in 0..F.list_count() {
-        splits_list(self[part], number, marks, kept[part], removed[part])
-      } by {
-        prove splits_list(self, first + number, marks, kept, removed)
-      }
-
-      prove self[part].joins_splits(marks, kept[part], removed[part])
-      prove is_swept(self[part], marks, kept[part], removed[part])
-      first += F.list_count()
-    }
-
-    true
-  }
-
-  fn first_size(self) -> Size? {
-    for part in Self {
-      if self[part].first_size() is some(size) { return size }
-    }
-
-    none
-  }
-
-  fn find_wrong_size(self, expected: Size) -> WrongSize? {
-    _ = has_no_rules<Self>  // Lists' sizes are checked before they're registered or changed.
-    for part in Self {
-      if self[part].find_wrong_size(expected) is some(wrong) {
-        field: Text = if part.name.is_empty() { "{part.index}" } else { part.name }
-        list = if wrong.list.is_empty() { field } else { "{field}.{wrong.list}" }
-        return WrongSize { ..wrong, list }
-      }
-    }
-
-    none
-  }
-
-  fn fits(self, size: Size) -> Bool {
-    for part in Self {
-      if not self[part].fits(size) { return false }
-    }
-
-    true
-  }
-
-  fn take_from(edit self, edit more: Self) {
-    for part in Self { self[part].take_from(edit more[part]) }
-  }
-
-  fn squeeze(edit self, mask: Mask) -> Self {
-    Self { for part => self[part].squeeze(mask) } catch _ { panic("has_no_rules refuses rules") }
-  }
-
-  fn trim(edit self) {
-    for part in Self { self[part].trim() }
-  }
-
-  fn entry_cost(self) -> Size {
-    var cost: Size = 0
-    for part in Self { cost += self[part].entry_cost() }
-    cost
-  }
-
-  fn list_count() -> Size {
-    var count: Size = 0
-    for _<F> in Self { count += F.list_count() }
-    count
-  }
-
-  fn empty() -> Self {
-    Self { for _<F> => F.empty() } catch _ { panic("has_no_rules refuses rules") }
-  }
-
-  fn swap_list(edit self, edit other: Self, number: Size) {
-    var first = 0
-    for part<F> in Self {
-      // A list is swapped here, and not by a call. In JavaScript, a call that replaces its `edit`
-      // arguments hands them back through globals, which would keep the list from being freed.
-      if F.list_count() == 1 {
-        if number == first { swap(edit self[part], edit other[part]) }
-      } else if number >= first {
-        self[part].swap_list(edit other[part], number - first)
-      }
-
-      first += F.list_count()
-    }
-  }
-}
-
-// The lists change one at a time, so a rule such as `where x.size == y.size` would panic partway
-// through an append or a sweep. Naming this constant turns that into an error when the program is
-// built.
-const has_no_rules<R: record of Lists>: Bool = refuse_rules<R>()
-
-fn refuse_rules<R: record of Lists>() -> Bool fails Refused {
-  if R.facts.rules.is_empty() { return true }
-  fail Refused {
-    message: "{R.facts.name} can't have a `where` in a pool. The pool keeps the lists the same size, and a rule about one item can go on that item's type.",
-  }
 }
 
 // Returns the size that all of the lists have.
