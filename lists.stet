@@ -6,7 +6,7 @@ import ./mask { Mask }
 import ./outcomes { WrongSize }
 import ./squeeze { Item, is_copied, is_split }
 
-part lists/single, lists/records
+part lists/single, lists/records, lists/rules
 
 // The members do four jobs, but have to stay in one trait. A record whose `is Lists` line skips a
 // field would need a line for any other trait too, so its owner's program would stop building.
@@ -35,6 +35,10 @@ pub trait Lists: Owned edits, builds {
     }
 
   // Checks, which come before any list is registered or changed.
+
+  // Stops the build if any record here has a `where`, as lists/rules.stet explains. It does nothing
+  // at run time.
+  internal refuse_rules()
 
   // Returns the size of the first list, or none if there are no lists.
   internal first_size(self) -> Size?
@@ -106,9 +110,11 @@ pub fn common_size<L: Lists>(lists: L) -> Size fails WrongSize {
   size
 }
 
+// All lists come through here before they're registered or swept, so it also refuses a `where`.
 pub fn check_size<L: Lists>(lists: L, expected: Size) fails WrongSize {
   claim succeeds == lists.has_size(expected)
 
+  L.refuse_rules()
   if lists.find_wrong_size(expected) is some(wrong) { fail wrong }
 }
 

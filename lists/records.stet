@@ -59,6 +59,11 @@ every record of Lists is Lists {
     true
   }
 
+  fn refuse_rules() {
+    _ = has_no_rules<Self>
+    for _<F> in Self { F.refuse_rules() }
+  }
+
   fn first_size(self) -> Size? {
     for part in Self {
       if self[part].first_size() is some(size) { return size }
@@ -68,7 +73,6 @@ every record of Lists is Lists {
   }
 
   fn find_wrong_size(self, expected: Size) -> WrongSize? {
-    _ = has_no_rules<Self>  // Lists' sizes are checked before they're registered or changed.
     for part in Self {
       if self[part].find_wrong_size(expected) is some(wrong) {
         field: Text = if part.name.is_empty() { "{part.index}" } else { part.name }
@@ -93,7 +97,7 @@ every record of Lists is Lists {
   }
 
   fn squeeze(edit self, mask: Mask) -> Self {
-    Self { for part => self[part].squeeze(mask) } catch _ { panic("has_no_rules refuses rules") }
+    Self { for part => self[part].squeeze(mask) } catch _ { broke_a_rule() }
   }
 
   fn trim(edit self) {
@@ -113,7 +117,7 @@ every record of Lists is Lists {
   }
 
   fn empty() -> Self {
-    Self { for _<F> => F.empty() } catch _ { panic("has_no_rules refuses rules") }
+    Self { for _<F> => F.empty() } catch _ { broke_a_rule() }
   }
 
   fn swap_list(edit self, edit other: Self, number: Size) {
@@ -129,17 +133,5 @@ every record of Lists is Lists {
 
       first += F.list_count()
     }
-  }
-}
-
-// The lists change one at a time, so a rule such as `where x.size == y.size` would panic partway
-// through an append or a sweep. Naming this constant turns that into an error when the program is
-// built.
-const has_no_rules<R: record of Lists>: Bool = refuse_rules<R>()
-
-fn refuse_rules<R: record of Lists>() -> Bool fails Refused {
-  if R.facts.rules.is_empty() { return true }
-  fail Refused {
-    message: "{R.facts.name} can't have a `where` in a pool. The pool keeps the lists the same size, and a rule about one item can go on that item's type.",
   }
 }

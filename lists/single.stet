@@ -27,6 +27,8 @@ List<T: Item> is Lists {
     true
   }
 
+  fn refuse_rules() {}
+
   fn first_size(self) -> Size? { @size }
 
   fn find_wrong_size(self, expected: Size) -> WrongSize? {
