@@ -90,6 +90,7 @@ pub trait Lists: Owned edits, builds {
     claim result.has_size(0)
 
   // Swaps the list that has this number with `other`'s, or does nothing if there's no such list.
+  // Only call it where `has_several` is true.
   internal swap_list(edit self, edit other: Self, number: Size)
     claim has_taken(old self, old other, number, self)
     claim has_taken(old other, old self, number, other)
@@ -97,6 +98,16 @@ pub trait Lists: Owned edits, builds {
       if (old self).fits(size) and (old other).fits(size) { @fits(size) and other.fits(size) }
     }
 }
+
+// Whether `swap_list` may be called on an L, which works around a fault of JavaScript builds.
+// There, a call that replaces an `edit` argument hands it back through a global, which keeps it
+// from being freed, and `swap_list` would replace a lone list. So its two callers test this first:
+// - `squeeze_all` leaves the threads out of the code for a lone list. That takes a constant, since
+//   just building them would hand the list back through a global after every sweep.
+// - A record's `swap_list` swaps a field itself if that's a lone list.
+//
+// test/javascript.sh guards both, by weighing a host around large sweeps.
+pub const has_several<L: Lists>: Bool = L.list_count() > 1
 
 // Returns the size that all of the lists have.
 pub fn common_size<L: Lists>(lists: L) -> Size fails WrongSize {

@@ -1,13 +1,9 @@
 // Shares a large sweep among the cores, a list to each. One core can't read memory fast enough.
-import ./lists { Lists, is_swept, splits_each, splits_list }
+import ./lists { Lists, has_several, is_swept, splits_each, splits_list }
 import ./mask { Mask, word_bits }
 
 // A sweep that costs less than this, or about 150 us, ends before other threads could be of help.
 const worth_threads = 700_000
-
-// As a constant, this leaves the threads out of the code for a lone List. Otherwise JavaScript
-// would hand that list back through a global after every sweep, and keep it from being freed.
-const has_several<L: Lists>: Bool = L.list_count() > 1
 
 // Only one of a job's lists has any items.
 type Job<L: Lists> { number: Size, lists: L, removed: L }
@@ -18,6 +14,8 @@ pub fn squeeze_all<L: Lists>(edit lists: L, mask: Mask) -> L {
   claim splits_each(old lists, mask.marks, lists, result)
 
   to_move = mask.size - mask.first_word_with_hole() * word_bits
+
+  // A lone list has nothing to share, and mustn't reach `swap_list`. See `has_several`.
   if has_several<L> and to_move > worth_threads / max(lists.entry_cost(), 1) {
     squeeze_on_threads(edit lists, mask)
   } else {

@@ -123,12 +123,10 @@ every record of Lists is Lists {
   fn swap_list(edit self, edit other: Self, number: Size) {
     var first = 0
     for part<F> in Self {
-      // A list is swapped here, and not by a call. In JavaScript, a call that replaces its `edit`
-      // arguments hands them back through globals, which would keep the list from being freed.
-      if F.list_count() == 1 {
-        if number == first { swap(edit self[part], edit other[part]) }
-      } else if number >= first {
-        self[part].swap_list(edit other[part], number - first)
+      if has_several<F> {
+        if number >= first { self[part].swap_list(edit other[part], number - first) }
+      } else if F.list_count() == 1 and number == first {
+        swap(edit self[part], edit other[part])  // `has_several` says why this isn't a call.
       }
 
       first += F.list_count()

@@ -53,6 +53,7 @@ List<T: Item> is Lists {
 
   fn empty() -> List<T> { [] }
 
+  // This never runs, since callers test `has_several` first. The trait still needs an answer.
   fn swap_list(edit self, edit other: List<T>, number: Size) {
     if number == 0 { swap(edit self, edit other) }
   }
