@@ -247,17 +247,10 @@ pub fn Pool.mark_handle(edit self, handle: Handle<L>) -> ignorable Bool {
 // step, at a point where entries may move. Even if no sweep is due, it fails as `sweep` does, and
 // changes nothing, if a list was resized.
 pub fn Pool.sweep_if_due(edit self) -> L? fails WrongSize {
-  spec is_due = old @hole_count() * old @max_holes.whole > old @size() * old @max_holes.parts
-
   claim never panics
   claim terminates
   claim succeeds == (old @lists).has_size(old @size())
-  claim if not is_due and succeeds { result is none and identical(self, old self) }
-  claim if is_due and succeeds {
-    result is some(removed) and @is_swept_from(old self, removed)
-  }
-
-  claim if fails { identical(self, old self) }
+  claim if succeeds { @is_swept_if_due(old self, result) } else { identical(self, old self) }
 
   check_size(@lists, @size())
   if @is_sweep_due() { @sweep() } else { none }
@@ -265,19 +258,11 @@ pub fn Pool.sweep_if_due(edit self) -> L? fails WrongSize {
 
 // Like `sweep_if_due`, but a sweep also returns its report.
 pub fn Pool.sweep_if_due_with_report(edit self) -> (L, Report<L>)? fails WrongSize {
-  spec is_due = old @hole_count() * old @max_holes.whole > old @size() * old @max_holes.parts
-
   claim never panics
   claim terminates
   claim succeeds == (old @lists).has_size(old @size())
-  claim if not is_due and succeeds { result is none and identical(self, old self) }
-  claim if is_due and succeeds {
-    result is some((removed, told))
-      and @is_swept_from(old self, removed)
-      and (old self).is_reported_by(told)
-  }
-
-  claim if fails { identical(self, old self) }
+  claim if succeeds { @is_swept_if_due(old self, result?.0) } else { identical(self, old self) }
+  claim if succeeds and result is some((_, told)) { (old self).is_reported_by(told) }
 
   check_size(@lists, @size())
   if @is_sweep_due() { @sweep_with_report() } else { none }
@@ -387,6 +372,16 @@ pub spec fn Pool.is_swept_from(self, before: Pool<L>, removed: L) -> Bool {
     and @hole_count() == 0
     and @max_holes == before.max_holes
     and every handle: Handle<L> { @find(handle) == before.marks.moved(before.find(handle)) }
+}
+
+// Whether an earlier pool was swept if its holes exceeded its share, and was otherwise left alone.
+// It has its own formula, so that it checks `is_sweep_due`.
+spec fn Pool.is_swept_if_due(self, before: Pool<L>, removed: L?) -> Bool {
+  if before.hole_count() * before.max_holes.whole > before.size() * before.max_holes.parts {
+    removed is some(entries) and @is_swept_from(before, entries)
+  } else {
+    removed is none and identical(self, before)
+  }
 }
 
 // Whether a report is true of the sweep that this pool would have now.
