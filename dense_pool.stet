@@ -54,11 +54,11 @@ pub type Pool<L: Lists> {
     @number == old @number and @handles.max_slots == old @handles.max_slots
   }
 
-  // A handle stays the pool's own, and once it's gone, it never finds anything again.
+  // The pool goes on recognizing a handle, and once it's gone, it never finds anything again.
   claim every pub method {
     every ticket: Ticket {
-      if is_given(old @handles, old @marks, ticket) {
-        is_given(@handles, @marks, ticket)
+      if is_recognized(old @handles, old @marks, ticket) {
+        is_recognized(@handles, @marks, ticket)
           and if is_gone(old @handles, old @marks, ticket) { is_gone(@handles, @marks, ticket) }
       }
     }
@@ -195,7 +195,8 @@ pub fn Pool.handle_at(edit self, position: Int) -> Handle<L> fails TooManyHandle
 
   claim if fails { identical(self, old self) }
   claim if succeeds {
-    @has_given(result) and @find(result) == if @is_marked(position) { none } else { some(position) }
+    @recognizes(result)
+      and @find(result) == if @is_marked(position) { none } else { some(position) }
   }
 
   claim every other: Handle<L> {
@@ -219,7 +220,7 @@ pub fn Pool.find(self, handle: Handle<L>) -> Size? {
   claim never panics
   claim terminates
   claim if result is some(position) { position < @size() and not @is_marked(position) }
-  claim if @has_given(handle) { (result is none) == is_gone(@handles, @marks, handle.ticket) }
+  claim if @recognizes(handle) { (result is none) == is_gone(@handles, @marks, handle.ticket) }
   claim if handle.pool_number != @number { result is none }
 
   if handle.pool_number != @number { return none }
@@ -336,7 +337,12 @@ pub fn Pool.trim(edit self) {
   claim never panics
   claim terminates
   claim identical(self, Pool { ..old self, handles: @handles })
-  claim @handles.worn_slots() == (old @handles).worn_slots() and @handles.ends_in_use()
+
+  // Trimming wears out no slot of the table of handles.
+  claim @handles.worn_slots() == (old @handles).worn_slots()
+
+  // It drops every slot after the last that's in use, which is how a wave's slots are given back.
+  claim @handles.ends_in_use()
 
   // Each handle that `handle_at` has returned finds what it did, and no other finds anything new.
   claim every handle: Handle<L> {
@@ -414,20 +420,25 @@ pub spec fn Pool.is_taken(self, handle: Handle<L>) -> Bool {
   handle.pool_number == @number and @handles.is_taken(handle.ticket)
 }
 
-// Whether a handle could have come from this pool. It's true of all that `handle_at` has returned.
-pub spec fn Pool.has_given(self, handle: Handle<L>) -> Bool {
-  handle.pool_number == @number and is_given(@handles, @marks, handle.ticket)
+// Whether a handle could have come from this pool. It's true of all that `handle_at` has returned,
+// even once they're swept out, and of some that it hasn't, such as those of their neighbors.
+pub spec fn Pool.recognizes(self, handle: Handle<L>) -> Bool {
+  handle.pool_number == @number and is_recognized(@handles, @marks, handle.ticket)
 }
+
+// The older name of `recognizes`, which importers' claims may use.
+pub spec fn Pool.has_given(self, handle: Handle<L>) -> Bool { @recognizes(handle) }
 
 // Whether each of an earlier pool's handles finds just what it did there.
 pub spec fn Pool.keeps_handles_of(self, before: Pool<L>) -> Bool {
   every handle: Handle<L> {
-    if before.has_given(handle) { @has_given(handle) and @find(handle) == before.find(handle) }
+    if before.recognizes(handle) { @recognizes(handle) and @find(handle) == before.find(handle) }
   }
 }
 
-// A block's spare lanes lead past the pool's end, and no handle has one until there's an entry.
-spec fn is_given(table: HandleTable, marks: Marks, ticket: Ticket) -> Bool {
+// `recognizes`, for a handle's ticket. A block's spare lanes lead past the pool's end, and no
+// handle has one until there's an entry.
+spec fn is_recognized(table: HandleTable, marks: Marks, ticket: Ticket) -> Bool {
   table.has_made_block_for(ticket) and if table.find(ticket) is some(at) { 0 <= at < marks.size() }
 }
 

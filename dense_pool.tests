@@ -240,3 +240,9 @@ test "a full table has room again once a sweep empties a block" {
     and pool.find(first) is none
   expect pool.handle_at(128) fails TooManyHandles {}
 }
+
+test "importers' claims can still call recognizes by its older name" {
+  var pool = Pool(fleet(), half), other = Pool(fleet(), half)
+  gull = pool.handle_at(0)
+  claim pool.has_given(gull) and not other.has_given(gull)
+}
