@@ -1,28 +1,17 @@
-data Axes { x: List<F32>, y: List<F32> }
-data Ships { name: List<Text>, position: Axes, fuel: List<u8> }
-
-const half = Share.percent(50)
-
-fn fleet() -> Ships {
-  Ships {
-    name: ["Gull", "Hawk", "Kite", "Tern"],
-    position: Axes { x: [1.0, 2.0, 3.0, 4.0], y: [5.0, 6.0, 7.0, 8.0] },
-    fuel: [10, 20, 30, 40],
-  }
-}
+import ./tests/ships { Axes, Patrol, half, patrol }
 
 test "a sweep takes the marked entries out of every list, and returns them in order" {
-  var pool = Pool(fleet(), half)
+  var pool = Pool(patrol(), half)
   expect pool.mark(2) and pool.mark(0) and not pool.mark(2)
-  expect pool.is_marked(0) and not pool.is_marked(1) and pool.lists == fleet()
+  expect pool.is_marked(0) and not pool.is_marked(1) and pool.lists == patrol()
   expect (pool.size(), pool.hole_count(), pool.live_count()) == (4, 2, 2)
-  expect pool.sweep() == Ships {
+  expect pool.sweep() == Patrol {
     name: ["Gull", "Kite"],
     position: Axes { x: [1.0, 3.0], y: [5.0, 7.0] },
     fuel: [10, 30],
   }
 
-  expect pool.lists == Ships {
+  expect pool.lists == Patrol {
     name: ["Hawk", "Tern"],
     position: Axes { x: [2.0, 4.0], y: [6.0, 8.0] },
     fuel: [20, 40],
@@ -32,9 +21,9 @@ test "a sweep takes the marked entries out of every list, and returns them in or
 }
 
 test "a sweep with no holes removes nothing" {
-  var pool = Pool(fleet(), half)
-  expect pool.sweep() == Ships { name: [], position: Axes { x: [], y: [] }, fuel: [] }
-  expect pool.lists == fleet()
+  var pool = Pool(patrol(), half)
+  expect pool.sweep() == Patrol { name: [], position: Axes { x: [], y: [] }, fuel: [] }
+  expect pool.lists == patrol()
 }
 
 test "a pool can hold one list, or a tuple of lists" {
@@ -47,9 +36,9 @@ test "a pool can hold one list, or a tuple of lists" {
 }
 
 test "lists of different sizes can't be registered, and the failure names the list" {
-  var ships = fleet()
-  ships.position.y.pop()
-  expect Pool(ships, half) fails WrongSize { list: "position.y", size: 3, expected: 4 }
+  var lists = patrol()
+  lists.position.y.pop()
+  expect Pool(lists, half) fails WrongSize { list: "position.y", size: 3, expected: 4 }
   expect Pool<(List<Int>, List<Int>)>(([], [1]), half) fails WrongSize {
     list: "1",
     size: 1,
@@ -61,7 +50,7 @@ test "lists of different sizes can't be registered, and the failure names the li
 }
 
 test "a sweep changes nothing if a list was resized, and works once that's put right" {
-  var pool = Pool(fleet(), half)
+  var pool = Pool(patrol(), half)
   pool.mark(1)
   pool.lists.fuel.push(50)
   before = copy pool
@@ -72,18 +61,18 @@ test "a sweep changes nothing if a list was resized, and works once that's put r
 }
 
 test "appended entries go after the others, holes included" {
-  var pool = Pool(fleet(), half)
+  var pool = Pool(patrol(), half)
   pool.mark(3)
-  expect pool.append(fleet()) == 4
+  expect pool.append(patrol()) == 4
   expect (pool.size(), pool.hole_count()) == (8, 1)
   expect pool.sweep().name == ["Tern"]
   expect pool.lists.fuel == [10, 20, 30, 10, 20, 30, 40]
 }
 
 test "an append changes nothing if its lists or the pool's differ in size" {
-  var pool = Pool(fleet(), half)
+  var pool = Pool(patrol(), half)
   fresh = copy pool
-  expect pool.append(Ships { ..fleet(), fuel: [] }) fails WrongSize {
+  expect pool.append(Patrol { ..patrol(), fuel: [] }) fails WrongSize {
     list: "fuel",
     size: 0,
     expected: 4,
@@ -93,22 +82,22 @@ test "an append changes nothing if its lists or the pool's differ in size" {
 
   pool.lists.name.pop()
   before = copy pool
-  expect pool.append(fleet()) fails WrongSize { list: "name", size: 3, expected: 4 }
+  expect pool.append(patrol()) fails WrongSize { list: "name", size: 3, expected: 4 }
   expect pool == before
 }
 
 test "mark_where can read several lists, and counts only the new holes" {
-  var pool = Pool(fleet(), half)
+  var pool = Pool(patrol(), half)
   pool.mark(0)
-  expect pool.mark_where((ships, at) => ships.fuel[at] < 15 or ships.position.x[at] > 3.5) == 1
+  expect pool.mark_where((lists, at) => lists.fuel[at] < 15 or lists.position.x[at] > 3.5) == 1
   expect pool.sweep().name == ["Gull", "Tern"]
 }
 
 test "an automatic sweep waits until the holes exceed the share" {
-  var pool = Pool(fleet(), half)
+  var pool = Pool(patrol(), half)
   for position in 0..2 {
     pool.mark(position)
-    expect pool.sweep_if_due() is none and pool.lists == fleet()
+    expect pool.sweep_if_due() is none and pool.lists == patrol()
   }
 
   pool.mark(3)
@@ -118,7 +107,7 @@ test "an automatic sweep waits until the holes exceed the share" {
 
 // The claims say when the two calls fail, but not with what.
 test "sweep_if_due refuses what sweep would, with the same error, whether or not it's due" {
-  var pool = Pool(fleet(), half)
+  var pool = Pool(patrol(), half)
   dead = each(0, 2, 3)
   pool.mark_where((_, at) => at < dead)
   pool.lists.name = List.filled(each(0, 3, 4, 5), "Skua")
@@ -135,9 +124,9 @@ test "sweep_if_due refuses what sweep would, with the same error, whether or not
 }
 
 test "new entries dilute the holes, and the share can be changed" {
-  var pool = Pool(fleet(), half)
+  var pool = Pool(patrol(), half)
   pool.mark_where((_, position) => position < 3)
-  pool.append(fleet())
+  pool.append(patrol())
   expect pool.sweep_if_due() is none
   pool.max_holes = Share(1, 3)
   expect pool.sweep_if_due() is not none
@@ -156,7 +145,7 @@ test "a pool that's all holes doesn't exceed a share of 100%, but exceeds one of
 }
 
 test "a handle follows its entry, and reports it gone once it's marked" {
-  var pool = Pool(fleet(), half)
+  var pool = Pool(patrol(), half)
   (gull, kite) = (pool.handle_at(0), pool.handle_at(2))
   expect pool.mark_handle(gull) and not pool.mark_handle(gull)
   expect pool.find(gull) is none and pool.find(kite) == 2
@@ -165,7 +154,7 @@ test "a handle follows its entry, and reports it gone once it's marked" {
 }
 
 test "a handle doesn't find the entry that takes its position and its slot" {
-  var pool = Pool(fleet(), half)
+  var pool = Pool(patrol(), half)
   gull = pool.handle_at(0)
   pool.mark(0)
   _ = pool.sweep()
@@ -175,7 +164,7 @@ test "a handle doesn't find the entry that takes its position and its slot" {
 }
 
 test "a handle to a hole reports it gone" {
-  var pool = Pool(fleet(), half)
+  var pool = Pool(patrol(), half)
   pool.mark(1)
   hawk = pool.handle_at(1)
   expect pool.find(hawk) is none
@@ -184,9 +173,9 @@ test "a handle to a hole reports it gone" {
 }
 
 test "a handle from a longer copy finds nothing past this pool's end" {
-  var pool = Pool(fleet(), half), longer = copy pool
+  var pool = Pool(patrol(), half), longer = copy pool
   _ = pool.handle_at(0)
-  expect pool.find(longer.handle_at(longer.append(fleet()))) is none
+  expect pool.find(longer.handle_at(longer.append(patrol()))) is none
 }
 
 data Chasers { target: List<Handle<Chasers>?> }
@@ -242,7 +231,7 @@ test "a full table has room again once a sweep empties a block" {
 }
 
 test "importers' claims can still call recognizes by its older name" {
-  var pool = Pool(fleet(), half), other = Pool(fleet(), half)
+  var pool = Pool(patrol(), half), other = Pool(patrol(), half)
   gull = pool.handle_at(0)
   claim pool.has_given(gull) and not other.has_given(gull)
 }

@@ -1,9 +1,9 @@
 import ./marks { Marks }
 
-data Ships { fuel: List<u8>, position: (List<F32>, List<F32>), name: List<Text>, id: List<Int> }
+data Assorted { fuel: List<u8>, position: (List<F32>, List<F32>), name: List<Text>, id: List<Int> }
 
-fn ships(ids: [Int]) -> Ships {
-  Ships {
+fn assorted(ids: [Int]) -> Assorted {
+  Assorted {
     fuel: ids.map(id => u8.wrap(id)),
     position: (ids.map(id => F32(id)), ids.map(id => F32(-id))),
     name: ids.map(id => "{id}"),
@@ -14,8 +14,8 @@ fn ships(ids: [Int]) -> Ships {
 // A test runs the jobs in order, so it's test/large.sh that tries real threads.
 test "each list comes back to its own field, whatever order the jobs ran in" (is_hole: List<Bool>) {
   ids = List.filled_by(is_hole.size, id => id)
-  var lists = ships(ids), marks = Marks(ids.size)
+  var lists = assorted(ids), marks = Marks(ids.size)
   _ = marks.add_where(id => is_hole[id])
-  expect squeeze_on_threads(edit lists, Mask(marks)) == ships(ids.filter(id => is_hole[id]))
-  expect lists == ships(ids.filter(id => not is_hole[id]))
+  expect squeeze_on_threads(edit lists, Mask(marks)) == assorted(ids.filter(id => is_hole[id]))
+  expect lists == assorted(ids.filter(id => not is_hole[id]))
 }

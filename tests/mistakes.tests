@@ -1,12 +1,7 @@
 // Mistakes that a caller can make, and that a pool has to notice.
 import bytes
 import dense_pool { Handle, Pool, Share, WrongSize }
-
-data Ships { name: List<Text>, fuel: List<u16> }
-
-const quarter = Share.percent(25)
-
-fn ships(take name: List<Text>) -> Ships { Ships { fuel: List.filled(name.size, u16(9)), name } }
+import ./ships { Ships, fleet, quarter, ships }
 
 test "last level's handle doesn't find or mark one of this level's ships" {
   var pool = Pool(ships(["Gull", "Hawk"]), quarter)
@@ -18,8 +13,6 @@ test "last level's handle doesn't find or mark one of this level's ships" {
 }
 
 data Level { pool: Pool<Ships>, held: List<Handle<Ships>> }
-
-fn fleet(count: Size) -> Ships { ships(List.filled_by(count, n => "ship {n}")) }
 
 fn new_level() -> Level {
   var pool = Pool(fleet(200), quarter)

@@ -2,11 +2,12 @@
 import dense_pool { Pool, Share }
 import sim
 import tasks
+import ./ships { quarter, ships }
 
 type Call = mark | is_marked | handle_at | percent | fraction
 
 fn call_with(call: Call, number: u32) {
-  var pool = Pool<List<Text>>.numbered(["Gull", "Hawk"], Share.percent(25), 1)
+  var pool = Pool.numbered(ships(["Gull", "Hawk"]), quarter, 1)
   match call {
     :mark => pool.mark(number)
     :is_marked => _ = pool.is_marked(number)

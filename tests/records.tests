@@ -1,12 +1,13 @@
 // Records that have more than lists in them, or nothing at all.
 import dense_pool { Lists, Pool, Share }
+import ./ships { quarter }
 
 data Squadron { name: List<Text>, fuel: List<u16>, title: Text = "" }
 Squadron is Lists { skip title }
 
 test "a skipped field stays in the pool, and the removed entries have its default" {
   harbor = Squadron { name: ["Gull", "Hawk", "Kite"], fuel: [1, 2, 3], title: "Harbor" }
-  var pool = Pool(harbor, Share.percent(25))
+  var pool = Pool(harbor, quarter)
   pool.mark(1)
   expect pool.sweep() == Squadron { name: ["Hawk"], fuel: [2], title: "" }
 
@@ -24,7 +25,7 @@ data Chart { x: List<F32>, y: List<F32>, register: Register }
 test "a large sweep leaves a nested record's skipped field in the pool" {
   floats = List.filled(1_000_000, F32(1))
   register = Register { id: List.filled_by(1_000_000, id => id), title: "Harbor" }
-  var pool = Pool(Chart { x: floats, y: floats, register }, Share.percent(25))
+  var pool = Pool(Chart { x: floats, y: floats, register }, quarter)
   pool.mark_where((_, at) => at % 2 == 0)
   removed = pool.sweep()
   expect pool.size() == 500_000 and pool.lists.register.id[..3] == [1, 3, 5]

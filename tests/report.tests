@@ -1,22 +1,9 @@
 // A sweep's report, as a user sees it.
-import dense_pool {
-  BadLink, Handle, LostIsPosition, NoSuchPosition, Pool, Report, Share, WrongSize,
-}
-
-data Ships { name: List<Text>, escorts: List<Int> }
-
-const quarter = Share.percent(25)
-
-fn five_ships() -> Pool<Ships> {
-  Pool(Ships { name: ["Gull", "Hawk", "Kite", "Tern", "Wren"], escorts: [-1, 0, 1, 2, 2] }, quarter)
-}
-
-fn fleet(count: Size) -> Ships {
-  Ships { name: List.filled_by(count, n => "ship {n}"), escorts: List.filled(count, -1) }
-}
+import dense_pool { BadLink, Handle, LostIsPosition, NoSuchPosition, Pool, Report, WrongSize }
+import ./ships { Ships, five_ships, fleet, quarter }
 
 fn without_hawk_and_tern() -> (Ships, Report<Ships>) {
-  var pool = five_ships()
+  var pool = Pool(five_ships(), quarter)
   pool.mark(3)
   pool.mark(1)
   pool.sweep_with_report()
@@ -61,14 +48,14 @@ test "only a sweep gives a report, and each report stays true of its own sweep" 
 }
 
 test "both forms refuse a resized list as the plain ones do, whether or not a sweep is due" {
-  var pool = five_ships()
+  var pool = Pool(five_ships(), quarter)
   dead = each(0, 1, 2)
   pool.mark_where((_, at) => at < dead)
-  pool.lists.escorts.pop()
-  expected = WrongSize { list: "escorts", size: 4, expected: 5 }
+  pool.lists.fuel.pop()
+  expected = WrongSize { list: "fuel", size: 4, expected: 5 }
   expect pool.sweep_with_report() fails expected
   expect pool.sweep_if_due_with_report() fails expected
-  expect pool.hole_count() == dead and pool.lists.name == five_ships().lists.name
+  expect pool.hole_count() == dead and pool.lists.name == five_ships().name
 }
 
 type Color = red | green | blue | gray | pink
@@ -150,8 +137,10 @@ test "an empty pool had no positions, so even 0 can mean lost" {
   expect report.relink(edit links, 1) fails BadLink { index: 0, value: 0 }
 }
 
+data Convoy { name: List<Text>, escorts: List<Int> }
+
 test "a report can rewrite one of its own pool's lists" {
-  var pool = five_ships()
+  var pool = Pool(Convoy { name: five_ships().name, escorts: [-1, 0, 1, 2, 2] }, quarter)
   pool.mark(1)
   (removed, report) = pool.sweep_with_report()
   expect report.relink(edit pool.lists.escorts, -1) == [1]
@@ -164,7 +153,7 @@ fn sweep_for_dead(edit pool: Pool<Ships>) -> List<(Handle<Ships>, Int)> {
 }
 
 test "a report gives each handle that was taken to a removed entry, once, and no others" {
-  var pool = five_ships()
+  var pool = Pool(five_ships(), quarter)
   (hawk, again, wren) = (pool.handle_at(1), pool.handle_at(1), pool.handle_at(4))
   for at in [0, 1, 3] { pool.mark(at) }
   tern = pool.handle_at(3)
@@ -193,7 +182,7 @@ test "handles that a plain sweep killed aren't reported, even when their slots a
 }
 
 test "a handle that was taken before a copy is reported by both pools, and a later one by its own" {
-  var original = five_ships()
+  var original = Pool(five_ships(), quarter)
   hawk = original.handle_at(1)
   var copied = copy original
   tern = copied.handle_at(3)

@@ -1,14 +1,7 @@
 // Trimming, as a user sees it.
-import dense_pool { DeadHandle, Pool, Share, WrongSize }
+import dense_pool { DeadHandle, Pool, WrongSize }
 import sim
-
-data Ships { name: List<Text>, fuel: List<u16> }
-
-const quarter = Share.percent(25)
-
-fn ships(take name: List<Text>) -> Ships { Ships { fuel: List.filled(name.size, u16(9)), name } }
-
-fn five_ships() -> Ships { ships(["Gull", "Hawk", "Kite", "Tern", "Wren"]) }
+import ./ships { five_ships, quarter, ships }
 
 test "trimming leaves the holes where they are, for the next sweep" {
   var pool = Pool(five_ships(), quarter)
