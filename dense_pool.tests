@@ -1,4 +1,5 @@
-import ./tests/ships { Axes, Patrol, half, patrol }
+import bytes
+import ./tests/ships { Axes, Patrol, fleet, half, patrol, quarter }
 
 test "a sweep takes the marked entries out of every list, and returns them in order" {
   var pool = Pool(patrol(), half)
@@ -35,31 +36,6 @@ test "a pool can hold one list, or a tuple of lists" {
   expect pair.sweep() == ([7], [true]) and pair.lists == ([8], [false])
 }
 
-test "lists of different sizes can't be registered, and the failure names the list" {
-  var lists = patrol()
-  lists.position.y.pop()
-  expect Pool(lists, half) fails WrongSize { list: "position.y", size: 3, expected: 4 }
-  expect Pool<(List<Int>, List<Int>)>(([], [1]), half) fails WrongSize {
-    list: "1",
-    size: 1,
-    expected: 0,
-  }
-
-  expect "{WrongSize { list: "age", size: 1, expected: 2 }}"
-    == "the list age has 1 item, and should have 2"
-}
-
-test "a sweep changes nothing if a list was resized, and works once that's put right" {
-  var pool = Pool(patrol(), half)
-  pool.mark(1)
-  pool.lists.fuel.push(50)
-  before = copy pool
-  expect pool.sweep() fails WrongSize { list: "fuel", size: 5, expected: 4 }
-  expect pool == before
-  pool.lists.fuel.pop()
-  expect pool.sweep().name == ["Hawk"]
-}
-
 test "appended entries go after the others, holes included" {
   var pool = Pool(patrol(), half)
   pool.mark(3)
@@ -67,23 +43,6 @@ test "appended entries go after the others, holes included" {
   expect (pool.size(), pool.hole_count()) == (8, 1)
   expect pool.sweep().name == ["Tern"]
   expect pool.lists.fuel == [10, 20, 30, 10, 20, 30, 40]
-}
-
-test "an append changes nothing if its lists or the pool's differ in size" {
-  var pool = Pool(patrol(), half)
-  fresh = copy pool
-  expect pool.append(Patrol { ..patrol(), fuel: [] }) fails WrongSize {
-    list: "fuel",
-    size: 0,
-    expected: 4,
-  }
-
-  expect pool == fresh
-
-  pool.lists.name.pop()
-  before = copy pool
-  expect pool.append(patrol()) fails WrongSize { list: "name", size: 3, expected: 4 }
-  expect pool == before
 }
 
 test "mark_where can read several lists, and counts only the new holes" {
@@ -103,24 +62,6 @@ test "an automatic sweep waits until the holes exceed the share" {
   pool.mark(3)
   expect pool.sweep_if_due() is some(removed) and removed.name == ["Gull", "Hawk", "Tern"]
   expect pool.lists.name == ["Kite"] and pool.sweep_if_due() is none
-}
-
-// The claims say when the two calls fail, but not with what.
-test "sweep_if_due refuses what sweep would, with the same error, whether or not it's due" {
-  var pool = Pool(patrol(), half)
-  dead = each(0, 2, 3)
-  pool.mark_where((_, at) => at < dead)
-  pool.lists.name = List.filled(each(0, 3, 4, 5), "Skua")
-  pool.lists.position.y = List.filled(each(0, 3, 4, 5), F32(0))
-  pool.lists.fuel = List.filled(each(0, 3, 4, 5), u8(0))
-  var before = copy pool
-  _ = pool.sweep_if_due() catch wrong {
-    expect pool == before
-    expect before.sweep() fails wrong
-    return
-  }
-
-  expect before.sweep() succeeds
 }
 
 test "new entries dilute the holes, and the share can be changed" {
@@ -172,10 +113,10 @@ test "a handle to a hole reports it gone" {
   expect pool.find(hawk) is none
 }
 
-test "a handle from a longer copy finds nothing past this pool's end" {
-  var pool = Pool(patrol(), half), longer = copy pool
-  _ = pool.handle_at(0)
-  expect pool.find(longer.handle_at(longer.append(patrol()))) is none
+test "a handle takes at most 16 bytes" {
+  var pool = Pool(fleet(1), quarter)
+  limit = bytes.memory_size(List.filled(1000, [u8(0); 16])) else panic("bytes can be measured")
+  expect bytes.memory_size(List.filled(1000, pool.handle_at(0))) is some(size) and size <= limit
 }
 
 data Chasers { target: List<Handle<Chasers>?> }

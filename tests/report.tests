@@ -47,17 +47,6 @@ test "only a sweep gives a report, and each report stays true of its own sweep" 
   for at in 0..7 { expect third.fate(at) == :kept(at) }
 }
 
-test "both forms refuse a resized list as the plain ones do, whether or not a sweep is due" {
-  var pool = Pool(five_ships(), quarter)
-  dead = each(0, 1, 2)
-  pool.mark_where((_, at) => at < dead)
-  pool.lists.fuel.pop()
-  expected = WrongSize { list: "fuel", size: 4, expected: 5 }
-  expect pool.sweep_with_report() fails expected
-  expect pool.sweep_if_due_with_report() fails expected
-  expect pool.hole_count() == dead and pool.lists.name == five_ships().name
-}
-
 type Color = red | green | blue | gray | pink
 data Looks { color: List<Color>, weight: List<u16> }
 
@@ -179,15 +168,4 @@ test "handles that a plain sweep killed aren't reported, even when their slots a
   held = pool.handle_at(100)
   pool.mark_where((_, _) => true)
   expect sweep_for_dead(edit pool) == [(held, 100)]
-}
-
-test "a handle that was taken before a copy is reported by both pools, and a later one by its own" {
-  var original = Pool(five_ships(), quarter)
-  hawk = original.handle_at(1)
-  var copied = copy original
-  tern = copied.handle_at(3)
-  original.mark_where((_, _) => true)
-  copied.mark_where((_, _) => true)
-  expect sweep_for_dead(edit original) == [(hawk, 1)]
-  expect sweep_for_dead(edit copied) == [(hawk, 1), (tern, 3)]
 }

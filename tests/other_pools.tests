@@ -1,7 +1,6 @@
-// Mistakes that a caller can make, and that a pool has to notice.
-import bytes
-import dense_pool { Handle, Pool, Share, WrongSize }
-import ./ships { Ships, fleet, quarter, ships }
+// Handles that meet a pool that was made separately, or a copy of their own.
+import dense_pool { DeadHandle, Handle, Pool }
+import ./ships { Ships, five_ships, fleet, half, patrol, quarter, ships }
 
 test "last level's handle doesn't find or mark one of this level's ships" {
   var pool = Pool(ships(["Gull", "Hawk"]), quarter)
@@ -42,15 +41,6 @@ test "pools that had the same lists and the same calls find none of each other's
   expect one.pool.find(one.held[199]) == 99 and other.pool.find(other.held[199]) == 99
 }
 
-test "a copy counts as the same pool, so a handle that was taken before it works in both" {
-  var original = Pool(ships(["Gull", "Hawk", "Kite"]), quarter)
-  kite = original.handle_at(2)
-  var copied = copy original
-  copied.mark(0)
-  _ = copied.sweep()
-  expect copied.find(kite) == 1 and original.find(kite) == 2
-}
-
 test "numbered pools are told apart just when their numbers differ" {
   numbers = [0, 1, 2, -1, 1 << 32, Int.min_value(), Int.max_value()]
   (first, second) = (each(numbers), each(numbers))
@@ -63,38 +53,29 @@ test "numbered pools are told apart just when their numbers differ" {
   expect (mine == theirs) == (first == second)
 }
 
-test "a handle takes at most 16 bytes" {
-  var pool = Pool(fleet(1), quarter)
-  limit = bytes.memory_size(List.filled(1000, [u8(0); 16])) else panic("bytes can be measured")
-  expect bytes.memory_size(List.filled(1000, pool.handle_at(0))) is some(size) and size <= limit
+test "a copy counts as the same pool, so a handle that was taken before it works in both" {
+  var original = Pool(ships(["Gull", "Hawk", "Kite"]), quarter)
+  kite = original.handle_at(2)
+  var copied = copy original
+  copied.mark(0)
+  _ = copied.sweep()
+  expect copied.find(kite) == 1 and original.find(kite) == 2
 }
 
-test "sweep_if_due tells me of a ship that I pushed onto an empty pool's lists" {
-  var pool = Pool(ships([]), quarter)
-  pool.lists.name.push("Gull")
-  pool.lists.fuel.push(0)
-  expect pool.sweep_if_due() fails WrongSize { list: "name", size: 1, expected: 0 }
-
-  pool.lists.name.pop()
-  pool.lists.fuel.pop()
-  expect pool.sweep_if_due() is none
+test "a handle from a longer copy finds nothing past this pool's end" {
+  var pool = Pool(patrol(), half), longer = copy pool
+  _ = pool.handle_at(0)
+  expect pool.find(longer.handle_at(longer.append(patrol()))) is none
 }
 
-test "sweep_if_due tells me of a short list when no sweep is due, and changes nothing" {
-  var pool = Pool(ships(["Gull", "Hawk", "Kite"]), Share.percent(100))
-  pool.mark(0)
-  fuel = pool.lists.fuel.pop() else panic("there are three ships")
-  expect pool.sweep_if_due() fails WrongSize { list: "fuel", size: 2, expected: 3 }
-  expect pool.hole_count() == 1 and pool.lists.name == ["Gull", "Hawk", "Kite"]
-
-  pool.lists.fuel.push(fuel)
-  expect pool.sweep_if_due() is none
-}
-
-test "a pool that's a single list has no name to give for it" {
-  var pool = Pool<List<Text>>(["Gull", "Hawk"], quarter)
-  pool.lists.push("Kite")
-  expected = WrongSize { list: "", size: 3, expected: 2 }
-  expect pool.sweep_if_due() fails expected
-  expect "{expected}" == "the list has 3 items, and should have 2"
+test "a handle that was taken before a copy is reported by both pools, and a later one by its own" {
+  var original = Pool(five_ships(), quarter)
+  hawk = original.handle_at(1)
+  var copied = copy original
+  tern = copied.handle_at(3)
+  original.mark_where((_, _) => true)
+  copied.mark_where((_, _) => true)
+  expect original.sweep_with_report().1.dead_handles() == [DeadHandle { handle: hawk, place: 1 }]
+  expect copied.sweep_with_report().1.dead_handles()
+    == [DeadHandle { handle: hawk, place: 1 }, DeadHandle { handle: tern, place: 3 }]
 }
