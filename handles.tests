@@ -25,7 +25,7 @@ test "a steady turnover of entries reuses one slot, and revives no ticket" {
   expect table.slots.size == 1
 }
 
-test "a slot is retired after its last generation" {
+test "a slot is worn out after its last generation" {
   var table = HandleTable()
   first = table.ticket_for(63)
   table.follow_sweep(all_holes(64))
@@ -94,7 +94,7 @@ test "tickets agree with a plain list of them" (deaths: Rounds, seed: u32, trims
   }
 }
 
-test "a retired slot counts toward the limit" {
+test "a worn-out slot counts toward the limit" {
   var table = HandleTable(max_slots: 1)
   _ = table.ticket_for(0)
   table.slots[0].generation = last_generation
@@ -137,7 +137,7 @@ test "trimming often ages only the slot that's used" {
   expect table.pass_wave(5).map(ticket => ticket.generation()) == [102, 2, 2, 2, 1]
 }
 
-test "a worn slot is shelved too, and still counts toward the limit" {
+test "a worn-out slot is shelved too, and still counts toward the limit" {
   var table = HandleTable(max_slots: 3)
   _ = table.ticket_for(2 * word_bits)
   worn = each(0, 1, 2)

@@ -1,6 +1,6 @@
 // A pool has to take any type that can be copied, whoever declared it and whatever it hides.
 import dense_pool { Handle, Lists, Pool, Share }
-import ./strangers { Strangers, strangers }
+import ./private_items { PrivateItems, private_items }
 
 type Hidden { secret: Int }
 data Range { low: Int, high: Int } where low <= high
@@ -12,7 +12,7 @@ type Shape = dot | circle(F32) | named(Text)
 type Meters = distinct Int
 
 data Oddities {
-  strangers: Strangers,
+  private_items: PrivateItems,
   records: (List<Hidden>, List<Range>, List<Blank>, List<Pair<u8>>, List<Pair<Text>>),
   holders: (List<Mixed>, List<Tree>, List<Box<Int>>, List<Frozen<Text>>, List<Map<Int, Int>>),
   others: (List<Shape>, List<Int?>, List<[F32; 3]>, List<Meters>, List<Duration>, List<i128>),
@@ -20,7 +20,7 @@ data Oddities {
 
 fn oddities(ids: [Int]) -> Oddities {
   Oddities {
-    strangers: strangers(ids),
+    private_items: private_items(ids),
     records: (
       ids.map(id => Hidden { secret: id }),
       ids.map(id => Range { low: id, high: id + 1 }),

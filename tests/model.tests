@@ -28,7 +28,7 @@ data World {
   percent: u32,
   rows: List<Row> = [],
   next_id: Int = 0,
-  held: Map<Handle<Columns>, Int> = Map(),  // Every handle ever given out, and its entry's id.
+  held: Map<Handle<Columns>, Int> = Map(),  // Every handle ever taken, and its entry's id.
 }
 
 type Step =
@@ -193,7 +193,7 @@ test "it still agrees after many rounds of births, handles and deaths" {
 }
 
 // Another pool's handles find nothing here, mark nothing, and aren't among this pool's own.
-fn World.expect_strangers(edit self, other: World) {
+fn World.expect_no_handles_of(edit self, other: World) {
   for handle, _ in other.held {
     expect @pool.find(handle) is none and not @pool.mark_handle(handle) and not @held.has(handle)
   }
@@ -210,7 +210,7 @@ test "a handle is gone in a pool that was made separately" (percent: Percent, tu
   for turn in turns {
     if turn is :first(step) | :both(step) { first.take_step(step) }
     if turn is :second(step) | :both(step) { second.take_step(step) }
-    first.expect_strangers(second)
-    second.expect_strangers(first)
+    first.expect_no_handles_of(second)
+    second.expect_no_handles_of(first)
   }
 }
