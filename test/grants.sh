@@ -1,12 +1,7 @@
 #!/bin/sh
 # An importer has to grant randomness for `Pool(…)`, and nothing for `Pool.numbered`.
 set -e
-package=$PWD
-project=$(mktemp -d)
-trap 'rm -rf "$project"' EXIT
-cd "$project"
-stet new . tool empty > /dev/null
-stet add "$package" games/dense_pool > /dev/null
+. test/common/importer.sh
 
 # Builds a program that makes two pools, by $1 and $2, and looks up a handle of each in both.
 build() {
@@ -36,5 +31,5 @@ tells_apart 'Pool.numbered(ships, share, 1)' 'Pool.numbered(ships, share, 2)'
 if build 'Pool(ships, share)' 'Pool(ships, share)'; then echo "built with no grant"; exit 1; fi
 grep -qF 'needs `may use Random`' log || { cat log; exit 1; }
 
-echo '  may use Random' >> package.stet
+grant_random
 tells_apart 'Pool(ships, share)' 'Pool(ships, share)'

@@ -1,21 +1,16 @@
 #!/bin/sh
 # A library that imports the package can pass its failures on to a host in any language.
 set -e
-package=$PWD
-hosts=$package/tests/hosts
-project=$(mktemp -d)
-trap 'rm -rf "$project"' EXIT
-cd "$project"
 
 # It has to be another project, since this one can export from its own private modules.
-stet new . tool empty > /dev/null
-stet add "$package" games/dense_pool > /dev/null 2>&1
-sed 's|^import dense_pool|import games/dense_pool|' "$hosts/failures.stet" > src/failures.stet
+. test/common/importer.sh
+hosts=$package/tests/hosts
+copy_library failures
 
 # Builds src/$1.stet for each host, into out/$1/HOST.
 build() {
   for host in python rust go c js wasm; do
-    stet build "src/$1.stet" --lib $host -o "out/$1/$host" > log 2>&1 || { cat log; exit 1; }
+    quietly stet build "src/$1.stet" --lib $host -o "out/$1/$host"
   done
 }
 
