@@ -2,20 +2,10 @@
 // each list that also saves what it drops.
 import dense_pool { Pool, Share }
 import random
-
-data Particles { x: List<F32>, y: List<F32>, age: List<u16>, color: List<u8>, id: List<Int> }
+import ./common { Particles, particles, print_row }
 
 const rounds = 21
-
-fn particles(size: Size) -> Particles {
-  Particles {
-    x: List.filled_by(size, at => F32(at)),
-    y: List.filled_by(size, at => F32(-at)),
-    age: List.filled_by(size, at => u16.wrap(at)),
-    color: List.filled_by(size, at => u8.wrap(at)),
-    id: List.filled_by(size, at => at),
-  }
-}
+const column_width = 14
 
 fn plain_squeeze<T: Plain>(edit items: List<T>, is_dead: [Bool]) -> List<T> {
   var removed = List<T>(), next = 0
@@ -80,13 +70,9 @@ fn check(kept: Particles, removed: Particles, is_dead: [Bool]) {
   if plain_sweep(edit expected, is_dead) != removed or expected != kept { panic("a wrong answer") }
 }
 
-fn print_row(cells: [Text]) {
-  Console.print(cells.map(cell => cell.pad_start(14)).join(""))
-}
-
 fn main() {
   Console.print("Microseconds to mark and sweep five lists, of 19 bytes an entry in all")
-  print_row(["entries", "dead", "plain", "pool", "1% handles", "all handles"])
+  print_row(["entries", "dead", "plain", "pool", "1% handles", "all handles"], column_width)
   for size in [10_000, 100_000, 1_000_000] {
     for percent in [1, 10, 50] {
       times = [
@@ -96,7 +82,10 @@ fn main() {
         median_micros(size, percent, is_dead => time_pool(is_dead, _ => true)),
       ]
 
-      print_row([size.with_commas(), "{percent}%"].list() + times.map(time => time.with_commas()))
+      print_row(
+        [size.with_commas(), "{percent}%"].list() + times.map(time => time.with_commas()),
+        column_width,
+      )
     }
   }
 }

@@ -1,28 +1,18 @@
 // Times a report, and each use of it, in a pool of a million entries in five lists.
 import dense_pool { Pool, Share }
 import random
-
-data Particles { x: List<F32>, y: List<F32>, age: List<u16>, color: List<u8>, id: List<Int> }
+import ./common { Particles, particles, print_row }
 
 type Job = sweep | with_report | squeeze | near_links | random_links | random_u32s | fates
 
 const size = 1_000_000
 const rounds = 21
-
-fn particles() -> Particles {
-  Particles {
-    x: List.filled_by(size, at => F32(at)),
-    y: List.filled_by(size, at => F32(-at)),
-    age: List.filled_by(size, at => u16.wrap(at)),
-    color: List.filled_by(size, at => u8.wrap(at)),
-    id: List.filled_by(size, at => at),
-  }
-}
+const column_width = 13
 
 // An earlier sweep has left gaps in the blocks of handles, as it would have in a game.
 fn marked_pool(percent: Int, handles: Size, edit rng: random.Rng) -> Pool<Particles> {
-  var pool = Pool(particles(), Share.percent(0))
-  pool.append(particles())
+  var pool = Pool(particles(size), Share.percent(0))
+  pool.append(particles(size))
   for n in 0..2 * handles { _ = pool.handle_at(n * size / handles) }
   pool.mark_where((_, at) => at % 4 is 1 | 2)
   _ = pool.sweep()
@@ -48,7 +38,7 @@ fn Times.run_round(edit self, percent: Int, handles: Size, edit rng: random.Rng)
   (removed, report) = @time(:with_report, () => pool.sweep_with_report())
   @answers += removed.id.sum() + report.dead_handles().sum(dead => dead.place)
 
-  var outside = particles()
+  var outside = particles(size)
   @answers += @time(:squeeze, () => report.squeeze(edit outside)).id.sum()
 
   var near = List.filled_by(size, at => at)
@@ -61,21 +51,17 @@ fn Times.run_round(edit self, percent: Int, handles: Size, edit rng: random.Rng)
   @answers += narrow.sum(link => Int(link))
 }
 
-fn print_row(cells: [Text]) {
-  Console.print(cells.map(cell => cell.pad_start(13)).join(""))
-}
-
 fn main() {
   Console.print("Median microseconds in a pool of a million, with a million links")
   headings: List<Text> = ["dead", "handles"]
-  print_row(headings + Job.all.map(job => "{job.name}"))
+  print_row(headings + Job.all.map(job => "{job.name}"), column_width)
   var rng = random.new(1), answers = 0
   for percent in [1, 10, 50] {
     for handles in [0, 200_000, size] {
       var times = Times {}
       for _ in 0..rounds { times.run_round(percent, handles, edit rng) }
       medians = times.micros.map(micros => micros.sorted()[rounds / 2].with_commas())
-      print_row(["{percent}%", handles.with_commas()].list() + medians)
+      print_row(["{percent}%", handles.with_commas()].list() + medians, column_width)
       answers += times.answers
     }
   }
