@@ -45,6 +45,9 @@ pub fn HandleTable.follow_sweep(edit self, mask: Mask) {
     slot = @order[index]
     edit block = @slots[slot]
     block.start = start
+
+    // Without this step, the first invariant takes a long search, which importers have to repeat.
+    prove are_following(old self, dropped, @slots, mask.marks, index + 1, block.end())
     if block.present != 0 {
       // Of the blocks that write here, the last is the one that has this 64th position.
       @directory[start.ceil_div(word_bits)] = u32(kept)
@@ -53,6 +56,7 @@ pub fn HandleTable.follow_sweep(edit self, mask: Mask) {
       proof block_is_kept(slots, order, directory, vacant, start, pending, block)
       start = block.end()
     } else {
+      prove block.end() == start
       vacate(edit @vacant, slot, block.generation)
       proof block_is_freed(slots, order, directory, vacant, start, pending, block, @vacant)
     }
