@@ -15,7 +15,8 @@ fn check_for_rules<R: record of Lists>() -> Bool fails Refused {
   }
 }
 
-// For when a record can't be built from its lists, which only a `where` could cause.
-fn broke_a_rule() -> never {
+// For when a record can't be built from its lists, which only a `where` could cause. It's inline
+// so that the compiler sees that it's never reached, and doesn't warn importers of a panic.
+inline fn broke_a_rule() -> never {
   panic("refuse_rules keeps out any record that has a `where`")
 }
