@@ -15,8 +15,6 @@
 
 ## Other rules that a user would notice
 - The lists are registered when the pool is made, and no list can be added later.
-- Every field of the record is swept, unless the caller's own `is Lists` line says to `skip` it. The pool leaves such a field alone, even in a trim, and the removed entries have its default.
-- A report can't sweep a record that has a `where`, any more than a pool can hold one. A program that tries doesn't build.
 - Marking an entry twice is harmless, and counts once. A mark can't be undone.
 - Holes that are exactly the share don't exceed it. So a share of 0 sweeps at the first hole, and a share of 100% never sweeps by itself.
 - Removed entries come back in the order that they had in the pool, not the order in which they were marked.
