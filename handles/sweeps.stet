@@ -26,7 +26,10 @@ pub fn HandleTable.follow_sweep(edit self, mask: Mask) {
   proof relinking_starts(old self, @slots, first_word)
   proof following_starts(old self, dropped, mask.marks, first_word)
   for index in first..@order.size {
+    // Each block before `index` has its new start, and `start` is where the next one goes.
     invariant are_following(old self, dropped, @slots, mask.marks, index, start)
+
+    // The blocks that aren't empty are packed into `order`, behind the one that's being read.
     invariant first <= kept <= index and @order.size == old @order.size
     invariant kept + @vacant.count <= index + old @vacant.count
     invariant every later in index..@order.size { @order[later] == (old @order)[later] }
