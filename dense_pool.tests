@@ -170,9 +170,3 @@ test "a full table has room again once a sweep empties a block" {
     and pool.find(first) is none
   expect pool.handle_at(128) fails TooManyHandles {}
 }
-
-test "importers' claims can still call recognizes by its older name" {
-  var pool = Pool(patrol(), half), other = Pool(patrol(), half)
-  gull = pool.handle_at(0)
-  claim pool.has_given(gull) and not other.has_given(gull)
-}

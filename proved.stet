@@ -240,6 +240,13 @@ pub fn stays_gone_after_a_trim(
   pool.find(handle) is none
 }
 
+// Importers' claims can still call `recognizes` by its older name.
+pub fn keeps_older_name(pool: Pool<Ships>, handle: Handle<Ships>) -> ProofOnly<Bool> {
+  claim result
+
+  proof_only(pool.has_given(handle) == pool.recognizes(handle))
+}
+
 fn is_even(ships: Ships) -> Bool {
   size = ships.name.size
   ships.position.0.size == size and ships.position.1.size == size and ships.is_docked.size == size
