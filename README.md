@@ -55,12 +55,12 @@ These rules are proved, for the kinds of lists that this project uses. [Where th
 - Survivors keep their order and their values in every list. The marked entries, and no others, come back from a sweep once each, in order and with their values.
 - A handle finds its own entry until that's marked. From then on it says that the entry is gone, and it never finds another. In a pool that has another number, it finds nothing and changes nothing.
 - Marking affects just the entries that you chose, and the count of holes is always right. `append` puts new entries after the others, and leaves the others alone.
-- `sweep_if_due` sweeps when the holes exceed the share that you chose, and otherwise changes nothing.
+- `sweep_if_due` sweeps when the holes exceed the share that you chose, unless a list has the wrong size. Otherwise it changes nothing.
 - Making a pool, appending and sweeping are refused just when a list has the wrong size. A call that fails changes nothing.
 - A sweep with a report keeps all of those rules. The report says truly where each entry went, and has just the handles that you took to the removed entries. After you apply it, each outside item is beside its entry, and each link leads to the same entry as before, or is lost and listed if that was removed.
 - A report refuses just a position that wasn't in the pool, outside lists of the wrong size, a `lost` value that was a position, or a bad link, and it names the first such link.
 - Trimming changes no entry, position, mark or count, and each handle that you took finds what it did before.
-- No call crashes or hangs, given enough memory and a position inside the pool. A report can be given any position. `mark_where` and `Pool(…)` have limits here, which are [below](#where-the-proofs-stop).
+- No call on a pool or a report crashes or hangs, given enough memory and a position inside the pool. A report can be given any position. `mark_where` and `Pool(…)` have limits here, which are [below](#where-the-proofs-stop).
 
 These are only tested.
 
